@@ -1,5 +1,7 @@
 // Short ways for a test to write its data.
+import ./outages { Announcement, Outage }
 import ./spans { Minute, Span }
+import ./units { Share }
 
 // Reads "03 14:02" as that time on 3 December 2026. A whole date may be given in place of the day.
 pub fn at(text: Str) -> Minute {
@@ -8,3 +10,12 @@ pub fn at(text: Str) -> Minute {
 }
 
 pub fn span(from: Str, to: Str) -> Span { Span { from: at(from), to: at(to) } }
+
+// An incident in region 1.
+pub fn incident(id: Int, from: Str, to: Str, share: Share) -> Outage {
+  Outage { id, title: "Outage {id}", span: span(from, to), regions: [1], share }
+}
+
+pub fn announced(outage: Outage, window: Span, sent: Str) -> Outage {
+  Outage { ..outage, announcement: Announcement { window, sent: at(sent) } }
+}
