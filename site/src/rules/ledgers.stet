@@ -1,0 +1,82 @@
+// A region's itemized total for a period.
+import ./outages { NoticeHours, Outage }
+import ./overlaps { Charge, resolve, worst_share }
+import ./spans { Span }
+import ./units { Downtime, RegionId, weigh }
+
+// One outage's line. `span` is the part of the outage that falls in the period.
+pub data Item { outage: Outage, span: Span, excused_span: Span?, counted: Downtime }
+
+// What the outage would add if it were simply added to the others.
+pub fn Item.reported(self) -> Downtime { weigh(@span.minutes(), @outage.share) }
+
+pub fn Item.excused(self) -> Downtime { weigh(@excused_span?.minutes() else 0, @outage.share) }
+
+// What's left off this line because those minutes are charged to another outage.
+pub fn Item.overlapped(self) -> Downtime { @reported() - @excused() - @counted }
+
+// The items are in the order that they began, and a charge's position is that of its item.
+pub type Ledger {
+  pub readonly items: List<Item>,
+  pub readonly charges: List<Charge>,
+  pub readonly total: Downtime,
+}
+  // The minutes attributed to outages add up to the region's total.
+  claim @items.sum(item => item.counted.units) == @total.units
+
+pub fn Ledger.new(
+  outages: [Outage],
+  region: RegionId,
+  period: Span,
+  notice: NoticeHours,
+) -> Ledger {
+  claim result.total.units == minute_by_minute(outages, region, period, notice)
+
+  // However many outages pile up, a region is never down for longer than the period lasts.
+  claim 0 <= result.total.units <= period.minutes() * 10_000
+
+  var listed = outages.filter(outage => outage.affects(region, period))
+
+  // A tie goes to the earlier position, so the outage that began first keeps its minutes.
+  listed.sort_by(outage => outage.span.from)
+
+  charges = resolve(listed, period, notice)
+  var items = listed.map(outage => uncharged_item(outage, period, notice))
+  var total: Downtime = 0
+  for done, charge in charges {
+    invariant total.units == charges[..done].sum(it => it.downtime().units)
+
+    items[charge.position].counted += charge.downtime()
+    total += charge.downtime()
+  }
+
+  spec in_region = outages.filter(outage => outage.regions.has(region))
+  spec minutes = range_list(Int(period.from), Int(period.to))
+  prove every minute in minutes {
+    worst_share(listed, minute, notice) == worst_share(in_region, minute, notice)
+  }
+
+  proof sum_same(
+    minutes,
+    minute => worst_share(listed, minute, notice),
+    minute => worst_share(in_region, minute, notice),
+  )
+  Ledger { items, charges, total }
+}
+
+// The rule for a region's total: each minute counts once, at the worst share in that region.
+pub spec fn minute_by_minute(
+  outages: [Outage],
+  region: RegionId,
+  period: Span,
+  notice: NoticeHours,
+) -> Int {
+  in_region = outages.filter(outage => outage.regions.has(region))
+  range_list(Int(period.from), Int(period.to)).sum(minute => worst_share(in_region, minute, notice))
+}
+
+fn uncharged_item(outage: Outage, period: Span, notice: NoticeHours) -> Item {
+  span = outage.span.shared_with(period) else panic("only the period's outages are listed")
+  excused_span = outage.excused_window(notice)?.shared_with(span)
+  Item { outage, span, excused_span, counted: 0 }
+}
