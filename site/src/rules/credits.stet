@@ -1,0 +1,69 @@
+// The service credit that a contract gives for a month's downtime.
+import json { Json }
+import ./units { Downtime, Name, Percent, Share }
+import ./uptime { Days, Target, allowance }
+
+pub type Money = Decimal(2)
+
+// The upper limit keeps any sum of fees far from overflowing.
+pub type Fee = Money where 0 <= it <= 1_000_000_000_000, "Enter an amount from 0 to a trillion."
+
+// If uptime is below `below`, the customer gets `credit` percent of their fee back.
+pub data Level { below: Target, credit: Share }
+
+// The levels may be in any order.
+pub data Plan { key id: Int, name: Name, levels: List<Level> }
+pub Plan is Json
+
+// Using exactly the allowance keeps the promise.
+pub fn Level.is_reached(self, downtime: Downtime, days: Days) -> Bool {
+  downtime > allowance(@below, days)
+}
+
+// The level that pays the most, of those that have been reached.
+pub fn Plan.level_reached(self, downtime: Downtime, days: Days) -> Level? {
+  @levels.filter(level => level.is_reached(downtime, days)).max_by(level => level.credit)
+}
+
+pub fn Plan.credit(self, downtime: Downtime, days: Days) -> Percent {
+  // A customer gets no less than any level that was reached, and nothing that no level gives.
+  claim every level in @levels {
+    if downtime > allowance(level.below, days) { result >= level.credit }
+  }
+
+  claim result == 0 or any level in @levels {
+    downtime > allowance(level.below, days) and result == level.credit
+  }
+
+  @level_reached(downtime, days)?.credit else 0
+}
+
+// The first level that would raise the credit if there were more downtime.
+pub fn Plan.next_level(self, downtime: Downtime, days: Days) -> Level? {
+  credit = @credit(downtime, days)
+  @levels.filter(level => level.credit > credit).max_by(level => level.below)
+}
+
+// The credit stays as it is up to the next level's allowance, and rises just past it.
+pub proof fn next_level_is_where_the_credit_rises(
+  plan: Plan,
+  now: Downtime,
+  more: Downtime,
+  days: Days,
+) {
+  require now <= more
+  claim plan.credit(more, days) >= plan.credit(now, days)
+  claim (plan.credit(more, days) > plan.credit(now, days))
+    == (plan.next_level(now, days) is some(next) and more > allowance(next.below, days))
+}
+
+// A part of a cent is rounded up, in the customer's favor.
+pub fn amount_due(fee: Fee, credit: Percent) -> Money {
+  require 0 <= credit <= 100
+  claim 0 <= result.units * 10_000 - fee.units * credit.units < 10_000
+
+  // Nobody is billed for an outage, or paid more than they paid.
+  claim 0 <= result <= fee
+
+  Money.units((fee.units * credit.units).ceil_div(10_000))
+}

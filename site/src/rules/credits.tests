@@ -1,0 +1,31 @@
+// In a month of 30 days, these allow 432, 43.2 and 2,160 minutes.
+const shuffled = Plan {
+  id: 1,
+  name: "Standard",
+  levels: [
+    Level { below: 99, credit: 25 },
+    Level { below: 99.9, credit: 10 },
+    Level { below: 95, credit: 100 },
+  ],
+}
+
+test "a level is reached just past its allowance" {
+  downtimes: List<Downtime> = [0, 43.2, 43.2001, 432, 432.0001, 2160.0001]
+  expect downtimes.map(it => shuffled.credit(it, 30)) == [0, 0, 10, 10, 25, 100]
+  expect downtimes.map(it => shuffled.next_level(it, 30)?.credit) == [10, 10, 25, 25, 100, none]
+}
+
+test "a lower level that pays less is never the next one, and takes nothing away" {
+  odd = Plan {
+    ..shuffled,
+    levels: [Level { below: 99.9, credit: 20 }, Level { below: 99, credit: 5 }],
+  }
+
+  expect odd.next_level(100, 30) is none
+  expect odd.credit(500, 30) == 20
+}
+
+expect Plan { ..shuffled, levels: [] }.credit(5000, 30) == 0
+expect amount_due(1200, 7.5) == 90
+expect amount_due(99.91, 10) == 10
+expect amount_due(1_000_000_000_000, 100) == 1_000_000_000_000
