@@ -1,0 +1,135 @@
+// Everything that the engineer enters. Her statements are all worked out from it.
+import json { Json }
+import unicode
+import ./credits { Fee, Plan }
+import ./outages { NoticeHours, Outage }
+import ./spans { Month }
+import ./units { Name, RegionId, Regions }
+import ./uptime { Target }
+
+pub type Currency = Text
+  where it.size == 3 and it.bytes.all(c => c is 'A'..='Z'),
+    "Enter a code of three capital letters, such as USD."
+
+// The terms that all customers share, so that a region has one total and one allowance.
+pub data Terms { service: Name, target: Target, notice: NoticeHours, currency: Currency }
+
+pub data Region { key id: RegionId, name: Name }
+
+pub data Customer { key id: Int, name: Name, plan: Int, fee: Fee, regions: Regions }
+
+pub type Refusal = name_taken | no_such_region | no_such_plan | in_use(by: Text)
+
+// A saved book or a backup that breaks one of these claims can't be read.
+pub type Book {
+  pub terms: Terms,
+  // The month that's on show. It's kept here so that Undo goes back to where the change was made.
+  pub month: Month,
+  pub is_example: Bool = false,
+  pub readonly regions: List<Region>,
+  pub readonly outages: List<Outage>,
+  pub readonly plans: List<Plan>,
+  pub readonly customers: List<Customer>,
+}
+  // No outage or customer can drop off a statement by pointing at something that has gone.
+  // allow(slow-guard): A service has few regions and plans.
+  claim @outages.all(outage => are_known(outage.regions, @regions))
+    and @customers.all(customer => are_known(customer.regions, @regions))
+    and @customers.all(customer => @plans.any(plan => plan.id == customer.plan))
+  // Nothing is listed twice.
+  // allow(slow-guard): These lists are typed in by hand, so they stay short.
+  claim are_distinct(@regions.map(it => it.id))
+    and are_distinct(@outages.map(it => it.id))
+    and are_distinct(@plans.map(it => it.id))
+    and are_distinct(@customers.map(it => it.id))
+
+pub Book is Json
+
+pub fn Book.new(take terms: Terms, month: Month) -> Book {
+  Book { terms, month, regions: [], outages: [], plans: [], customers: [] }
+}
+
+fn are_known(ids: [RegionId], regions: [Region]) -> Bool {
+  ids.all(id => regions.any(region => region.id == id))
+}
+
+fn are_distinct(ids: [Int]) -> Bool {
+  every i in 0..ids.size {
+    every j in 0..i { ids[i] != ids[j] }
+  }
+}
+
+fn is_same_name(a: Str, b: Str) -> Bool { unicode.name_key(a) == unicode.name_key(b) }
+
+pub fn Book.region_names(self, ids: [RegionId]) -> List<Text> {
+  @regions.filter(region => ids.has(region.id)).map(region => region.name)
+}
+
+// Each `save` replaces the record that has the same id, or else adds one.
+pub fn Book.save_region(edit self, take region: Region) {
+  if @regions.any(it => it.id != region.id and is_same_name(it.name, region.name)) {
+    fail Refusal.name_taken
+  }
+
+  match @regions.find_where(it => it.id == region.id) {
+    some(i) => @regions[i] = region
+    none => @regions.push(region)
+  }
+}
+
+pub fn Book.save_outage(edit self, take outage: Outage) {
+  if not are_known(outage.regions, @regions) { fail Refusal.no_such_region }
+  match @outages.find_where(it => it.id == outage.id) {
+    some(i) => @outages[i] = outage
+    none => @outages.push(outage)
+  }
+}
+
+pub fn Book.save_plan(edit self, take plan: Plan) {
+  if @plans.any(it => it.id != plan.id and is_same_name(it.name, plan.name)) {
+    fail Refusal.name_taken
+  }
+
+  match @plans.find_where(it => it.id == plan.id) {
+    some(i) => @plans[i] = plan
+    none => @plans.push(plan)
+  }
+}
+
+pub fn Book.save_customer(edit self, take customer: Customer) {
+  if not are_known(customer.regions, @regions) { fail Refusal.no_such_region }
+  if not @plans.any(plan => plan.id == customer.plan) { fail Refusal.no_such_plan }
+  if @customers.any(it => it.id != customer.id and is_same_name(it.name, customer.name)) {
+    fail Refusal.name_taken
+  }
+
+  match @customers.find_where(it => it.id == customer.id) {
+    some(i) => @customers[i] = customer
+    none => @customers.push(customer)
+  }
+}
+
+pub fn Book.remove_region(edit self, id: RegionId) {
+  if @outages.first_where(it => it.regions.has(id)) is some(user) {
+    fail Refusal.in_use(user.title)
+  }
+
+  if @customers.first_where(it => it.regions.has(id)) is some(user) {
+    fail Refusal.in_use(user.name)
+  }
+
+  if @regions.find_where(it => it.id == id) is some(i) { _ = @regions.remove(i) }
+}
+
+pub fn Book.remove_outage(edit self, id: Int) {
+  if @outages.find_where(it => it.id == id) is some(i) { _ = @outages.remove(i) }
+}
+
+pub fn Book.remove_plan(edit self, id: Int) {
+  if @customers.first_where(it => it.plan == id) is some(user) { fail Refusal.in_use(user.name) }
+  if @plans.find_where(it => it.id == id) is some(i) { _ = @plans.remove(i) }
+}
+
+pub fn Book.remove_customer(edit self, id: Int) {
+  if @customers.find_where(it => it.id == id) is some(i) { _ = @customers.remove(i) }
+}

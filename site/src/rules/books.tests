@@ -1,0 +1,56 @@
+import time { YearMonth }
+import ./helpers { incident }
+
+const ada = Customer { id: 1, name: "Ada", plan: 1, fee: 100, regions: [2] }
+
+fn small_book() -> Book {
+  terms = Terms { service: "API", target: 99.9, notice: 72, currency: "USD" }
+  var book = Book(terms, YearMonth { year: 2026, month: 12 })
+  book.save_region(Region { id: 1, name: "East" })
+  book.save_region(Region { id: 2, name: "West" })
+  book.save_plan(Plan { id: 1, name: "Standard", levels: [] })
+  book.save_outage(incident(1, "03 10:00", "03 11:00", 50))
+  book.save_customer(ada)
+  book
+}
+
+test "saving something again replaces it" {
+  var book = small_book()
+  book.save_outage(incident(1, "03 10:00", "03 11:00", 75))
+  book.save_customer(Customer { ..ada, fee: 200 })
+  expect book.outages.map(it => it.share) == [75]
+  expect book.customers.map(it => it.fee) == [200]
+}
+
+test "a region or a plan can only be removed once nothing uses it" {
+  var book = small_book()
+  expect book.remove_region(1) fails Refusal.in_use("Outage 1")
+  expect book.remove_region(2) fails Refusal.in_use("Ada")
+  expect book.remove_plan(1) fails Refusal.in_use("Ada")
+  book.remove_customer(1)
+  book.remove_plan(1)
+  expect book.save_customer(ada) fails Refusal.no_such_plan
+  book.remove_region(2)
+  expect book.save_customer(ada) fails Refusal.no_such_region
+}
+
+test "a name can't be used twice, however it's spelled" {
+  var book = small_book()
+  expect book.save_region(Region { id: 3, name: " east" }) fails Refusal.name_taken
+  expect book.save_customer(Customer { ..ada, id: 2, name: "ADA" }) fails Refusal.name_taken
+  expect book.save_plan(Plan { id: 2, name: "standard", levels: [] }) fails Refusal.name_taken
+  expect book == small_book()
+}
+
+test "a book reads back from its JSON, unless that breaks a rule" {
+  text = json.encode(small_book())
+  expect json.try_decode<Book>(text) == small_book()
+  (good, bad) = each(
+    (`"plan":1`, `"plan":9`),
+    ("[1]", "[9]"),
+    ("[1]", "[]"),
+    ("T11:00", "T09:00"),
+    ("50.00", "150"),
+  )
+  expect json.try_decode<Book>(text.replace(good, bad)) is none
+}
