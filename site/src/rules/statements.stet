@@ -1,0 +1,97 @@
+// A month's statement: each region's total, and each customer's credit.
+import time
+import ./books { Book, Customer, Region, Terms }
+import ./credits { Level, Money, Plan, amount_due }
+import ./ledgers { Item, Ledger, minute_by_minute }
+import ./spans { Month, span_of }
+import ./units { Downtime, Percent }
+import ./uptime { Days, allowance }
+
+pub data RegionTotal { region: Region, ledger: Ledger }
+
+// How a customer's month went. They're judged by the worst of their regions.
+pub data Account {
+  customer: Customer,
+  plan: Plan,
+  worst_region: Region,
+  downtime: Downtime,
+  credit: Percent,
+  amount: Money,
+  reached: Margin?,
+  next: Margin?,
+}
+
+// A level, and how far the downtime was from that level's allowance.
+pub data Margin { level: Level, distance: Downtime }
+
+pub data Statement {
+  terms: Terms,
+  month: Month,
+  days: Days,
+  allowance: Downtime,
+  regions: List<RegionTotal>,
+  accounts: List<Account>,
+}
+
+pub fn Statement.new(book: Book) -> Statement {
+  // Every region is listed, with the total that the rules give it.
+  claim result.regions.map(it => it.region) == book.regions
+  claim every it in result.regions {
+    it.ledger.total.units
+      == minute_by_minute(book.outages, it.region.id, span_of(book.month), book.terms.notice)
+  }
+
+  // Every customer is listed, and judged by the worst of their own regions.
+  claim result.accounts.map(it => it.customer) == book.customers
+  claim every account in result.accounts { is_judged_by_worst(account, result.regions) }
+
+  (terms, month) = (book.terms, book.month)
+  days = time.days_in_month(month.year, month.month)
+  regions = book.regions.map(region => {
+    RegionTotal { region, ledger: Ledger(book.outages, region.id, span_of(month), terms.notice) }
+  })
+
+  accounts = book.customers.map(customer => settle(customer, book.plans, regions, days))
+  Statement { terms, month, days, allowance: allowance(terms.target, days), regions, accounts }
+}
+
+fn settle(customer: Customer, plans: [Plan], regions: [RegionTotal], days: Days) -> Account {
+  claim identical(result.customer, customer) and is_judged_by_worst(result, regions)
+  claim plans.has(result.plan) and result.plan.id == customer.plan
+  claim result.credit == result.plan.credit(result.downtime, days)
+  claim result.amount == amount_due(customer.fee, result.credit)
+
+  plan =
+    plans.first_where(it => it.id == customer.plan) else panic("a book has its customers' plans")
+  worst = regions.filter(it => customer.regions.has(it.region.id)).max_by(it => it.ledger.total)
+    else panic("a book has its customers' regions")
+  downtime = worst.ledger.total
+  credit = plan.credit(downtime, days)
+  Account {
+    customer,
+    plan,
+    worst_region: worst.region,
+    downtime,
+    credit,
+    amount: amount_due(customer.fee, credit),
+    reached: plan.level_reached(downtime, days).map(level => margin_to(level, downtime, days)),
+    next: plan.next_level(downtime, days).map(level => margin_to(level, downtime, days)),
+  }
+}
+
+fn margin_to(level: Level, downtime: Downtime, days: Days) -> Margin {
+  Margin { level, distance: (allowance(level.below, days) - downtime).abs() }
+}
+
+spec fn is_judged_by_worst(account: Account, regions: [RegionTotal]) -> Bool {
+  used = regions.filter(it => account.customer.regions.has(it.region.id))
+  used.all(it => it.ledger.total <= account.downtime)
+    and used.any(it => it.ledger.total == account.downtime)
+}
+
+pub fn Statement.credits_due(self) -> Money { @accounts.sum(account => account.amount) }
+
+pub fn Statement.is_over(self, total: RegionTotal) -> Bool { total.ledger.total > @allowance }
+
+// The lines of all the regions together.
+pub fn Statement.items(self) -> List<Item> { @regions.flat_map(it => it.ledger.items) }
