@@ -1,0 +1,65 @@
+// How figures and times are written. Minutes are never rounded, so a printed column adds up.
+import time
+import ./rules/spans { Minute, Month, Span }
+import ./rules/units { Downtime }
+
+// All the decimal places that aren't zero, and at least `places` of them.
+pub fn exact(downtime: Downtime, places: Size = 0) -> Text {
+  require downtime >= 0
+
+  whole = (downtime.units / 10_000).with_commas()
+  fraction = fraction_of(downtime).pad_end(places, fill: '0')
+  if fraction.is_empty() { whole } else { "{whole}.{fraction}" }
+}
+
+// The number of decimal places at which these figures line up.
+pub fn places_for(figures: [Downtime]) -> Size {
+  figures.map(it => fraction_of(it).size).max() else 0
+}
+
+fn fraction_of<D: Decimal>(number: D) -> Text {
+  var digits: Text = number.text().cut('.').1 else ""
+  while digits.ends_with("0") { digits.truncate(digits.size - 1) }
+  digits
+}
+
+pub fn minutes(downtime: Downtime) -> Text { "{exact(downtime)} min" }
+
+pub fn percent<D: Decimal>(number: D) -> Text {
+  (whole, fraction) = (number.to_int(:down), fraction_of(number))
+  if fraction.is_empty() { "{whole}%" } else { "{whole}.{fraction}%" }
+}
+
+// A length of time on the clock, such as "2 h 5 min".
+pub fn length(clock_minutes: Int) -> Text {
+  (hours, rest) = (clock_minutes / 60, clock_minutes % 60)
+  if hours == 0 { return "{rest} min" }
+  if rest == 0 { "{hours.with_commas()} h" } else { "{hours.with_commas()} h {rest} min" }
+}
+
+pub fn month(shown: Month) -> Text { "{time.month_names[shown.month - 1]} {shown.year}" }
+
+pub fn day(minute: Minute) -> Text {
+  date = minute.date()
+  "{date.day} {time.month_names[date.month - 1].first_bytes(3)}"
+}
+
+pub fn moment(minute: Minute) -> Text { "{day(minute)} {minute.clock()}" }
+
+pub fn times(span: Span) -> Text {
+  if span.from.date() == span.to.date() { return "{moment(span.from)}–{span.to.clock()}" }
+  "{moment(span.from)} – {moment(span.to)}"
+}
+
+// The percentage is rounded away from 100, which is kept for using exactly the allowance.
+pub fn balance(used: Downtime, allowed: Downtime) -> Text {
+  if allowed == 0 {
+    return if used == 0 { "None allowed, none used" } else { "{minutes(used)} over" }
+  }
+
+  if used > allowed {
+    "{(used.units * 100).ceil_div(allowed.units).with_commas()}% used, {minutes(used - allowed)} over"
+  } else {
+    "{used.units * 100 / allowed.units}% used, {minutes(allowed - used)} left"
+  }
+}

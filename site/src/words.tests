@@ -1,0 +1,20 @@
+import ./rules/helpers { span }
+import ./rules/units { Percent }
+
+expect exact(1200) == "1,200"
+expect exact(0.0301) == "0.0301"
+expect exact(7.5, places: 2) == "7.50"
+expect places_for([1, 2.25, 0.5]) == 2
+expect percent(Percent(100)) == "100%" and percent(Percent.units(250)) == "2.5%"
+expect length(59) == "59 min" and length(120) == "2 h" and length(125) == "2 h 5 min"
+expect balance(40, 40) == "100% used, 0 min left"
+expect balance(40.01, 40) == "101% used, 0.01 min over"
+expect balance(39.99, 40) == "99% used, 0.01 min left"
+expect balance(3, 0) == "3 min over"
+expect times(span("03 14:02", "03 14:47")) == "3 Dec 14:02–14:47"
+expect times(span("2026-11-30 23:48", "01 00:09")) == "30 Nov 23:48 – 1 Dec 00:09"
+
+test "a printed figure loses nothing" (units: u32) {
+  downtime = Downtime.units(units)
+  expect Downtime.read(exact(downtime).replace(",", "")) == downtime
+}
