@@ -17,6 +17,7 @@
 html, body { background: var(--desk); }
 
 main {
+  --background: var(--paper);
   max-width: 70rem;
   margin: 0 auto 4rem;
   padding: clamp(1rem, 4vw, 3rem);
@@ -32,7 +33,7 @@ h1 { font-size: clamp(1.9rem, 5vw, 2.6rem); line-height: 1.1; }
 h2 { font-size: 1.6rem; }
 h3 { font-size: 1.3rem; }
 h1, h2, h3, p { overflow-wrap: anywhere; }
-figure { margin: 0; }
+p, figure { margin: 0; }
 
 /* A sheet is a column of parts, each of which may begin with a heading and its buttons. */
 .sheet, .part { display: grid; grid-template-columns: minmax(0, 1fr); align-content: start; }
@@ -63,3 +64,6 @@ figure { margin: 0; }
 .series-3 { --series: light-dark(#5c7a1e, #a9cc62); }
 .series-4 { --series: light-dark(#b0407c, #ee8fc0); }
 .series-5 { --series: light-dark(#1f8aa6, #6ed0e8); }
+
+.note { display: block; color: var(--muted-foreground); font-weight: 400; }
+.totaled tbody tr:last-child > * { border-top: 1px solid var(--foreground); font-weight: 700; }

@@ -1,10 +1,10 @@
 import ./store
-import ./views/overview { Overview }
+import ./views/statement_sheet { StatementSheet }
 import ./views/top_bar { TopBar }
 
 view Page() {
   <div>
     <TopBar/>
-    <main class="sheet"><Overview statement={store.statement}/></main>
+    <main><StatementSheet statement={store.statement}/></main>
   </div>
 }

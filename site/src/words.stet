@@ -1,5 +1,6 @@
 // How figures and times are written. Minutes are never rounded, so a printed column adds up.
 import time
+import ./rules/outages { NoticeHours, Outage }
 import ./rules/spans { Minute, Month, Span }
 import ./rules/units { Downtime }
 
@@ -62,4 +63,20 @@ pub fn balance(used: Downtime, allowed: Downtime) -> Text {
   } else {
     "{used.units * 100 / allowed.units}% used, {minutes(allowed - used)} left"
   }
+}
+
+// Says why maintenance was or wasn't excused. An incident needs no such note.
+pub fn ruling(outage: Outage, notice: NoticeHours) -> Text? {
+  told = try outage.announcement
+  given = told.minutes_of_notice()
+  if given < 0 { return "Not excused: announced after its window opened" }
+  window = outage.excused_window(notice)
+    else return "Not excused: {length(given)} of notice, and {notice} h is required"
+  inside = window.shared_with(outage.span) else return "Not excused: it missed its window"
+  outside = outage.span.minutes() - inside.minutes()
+  if outside > 0 {
+    return "Partly excused: {length(outside)} fell outside its window"
+  }
+
+  "Excused: inside its window, with {length(given)} of notice"
 }

@@ -1,4 +1,4 @@
-import ./rules/helpers { span }
+import ./rules/helpers { announced, incident, span }
 import ./rules/units { Percent }
 
 expect exact(1200) == "1,200"
@@ -17,4 +17,21 @@ expect times(span("2026-11-30 23:48", "01 00:09")) == "30 Nov 23:48 – 1 Dec 00
 test "a printed figure loses nothing" (units: u32) {
   downtime = Downtime.units(units)
   expect Downtime.read(exact(downtime).replace(",", "")) == downtime
+}
+
+fn ruling_for(from: Str, to: Str, sent: Str) -> Text? {
+  ruling(announced(incident(1, from, to, 100), span("10 02:00", "10 03:00"), sent), 72)
+}
+
+test "a ruling gives its reason" {
+  expect ruling(incident(1, "10 02:00", "10 03:00", 100), 72) is none
+  expect ruling_for("10 02:00", "10 03:00", "07 02:00")
+    == "Excused: inside its window, with 72 h of notice"
+  expect ruling_for("10 01:55", "10 03:10", "07 02:00")
+    == "Partly excused: 15 min fell outside its window"
+  expect ruling_for("10 03:00", "10 03:10", "07 02:00") == "Not excused: it missed its window"
+  expect ruling_for("10 02:00", "10 03:00", "07 02:01")
+    == "Not excused: 71 h 59 min of notice, and 72 h is required"
+  expect ruling_for("10 02:00", "10 03:00", "10 02:01")
+    == "Not excused: announced after its window opened"
 }
