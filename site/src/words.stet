@@ -1,7 +1,10 @@
 // How figures and times are written. Minutes are never rounded, so a printed column adds up.
+import locale
 import time
+import ./rules/credits { Money }
 import ./rules/outages { NoticeHours, Outage }
 import ./rules/spans { Minute, Month, Span }
+import ./rules/statements { Account }
 import ./rules/units { Downtime }
 
 // All the decimal places that aren't zero, and at least `places` of them.
@@ -79,4 +82,19 @@ pub fn ruling(outage: Outage, notice: NoticeHours) -> Text? {
   }
 
   "Excused: inside its window, with {length(given)} of notice"
+}
+
+// Every currency gets two places, as the sums do, so that a printed column adds up.
+pub fn money(amount: Money, currency: Str) -> Text { locale.money(amount, currency, decimals: 2) }
+
+// How close a customer came to the next level of credit.
+pub fn closeness(account: Account) -> Text {
+  if account.plan.levels.is_empty() { return "This plan has no credits" }
+  next = account.next else return "Already at the top level"
+  credit = percent(next.level.credit)
+  if next.distance == 0 {
+    "Right on the line for {credit}"
+  } else {
+    "{minutes(next.distance)} short of {credit}"
+  }
 }

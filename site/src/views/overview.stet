@@ -22,7 +22,7 @@ pub view Overview(statement: Statement) {
         <span>"{words.percent(terms.target)} uptime over {statement.days} days, in UTC"</span>
       </p>
     </header>
-    <p class="verdict">{verdict(statement)}</p>
+    <p class="verdict">"{verdict(statement)} {owing(statement)}"</p>
     <Reckoning statement={statement}/>
     <ul class="gauges">
       for index, total in statement.regions key total.region.id {
@@ -37,6 +37,13 @@ fn verdict(statement: Statement) -> Text {
   over = statement.regions.filter(it => statement.is_over(it)).map(it => it.region.name)
   if over.is_empty() { return "Every region stayed within the allowance." }
   "{locale.list(over)} went over the allowance."
+}
+
+fn owing(statement: Statement) -> Text {
+  owed = statement.accounts.count(account => account.amount > 0)
+  if owed == 0 { return "No credits are due." }
+  total = words.money(statement.credits_due(), statement.terms.currency)
+  "{total} is due to {owed.with_noun("customer", "customers")}."
 }
 
 // Shows how the plain sum of the outages comes down to the honest one.

@@ -5,7 +5,8 @@ with test_tabs
 test "the first visit shows the example's totals beside the allowance" {
   tab = open_tab("/")
   expect tab.is_visible("44.64 min allowed in each region")
-  expect tab.texts(css(".verdict")) == ["US East went over the allowance."]
+  expect tab.texts(css(".verdict"))
+    == ["US East went over the allowance. $5,775.00 is due to 4 customers."]
   expect tab.texts(css(".reckoning dd")) == ["228.35 min", "80 min", "13.2 min", "135.15 min"]
   expect tab.texts(css(".gauge .used")) == ["72.3 min", "43.2 min", "19.65 min"]
   expect tab.texts(css(".gauge .uptime")) == ["99.838% uptime", "99.903% uptime", "99.955% uptime"]
@@ -21,9 +22,11 @@ test "each month has its own allowance and totals, and the choice outlasts a rel
   tab.reload()
   expect tab.texts(css("h1")) == ["November 2026"]
   expect tab.is_visible("43.2 min allowed in each region")
-  expect tab.texts(css(".verdict")) == ["Every region stayed within the allowance."]
+  expect tab.texts(css(".verdict"))
+    == ["Every region stayed within the allowance. No credits are due."]
   expect tab.texts(css(".gauge .used")) == ["0 min", "0 min", "12 min"]
   tab.click("Next month")
   tab.click("Next month")
-  expect tab.texts(css(".verdict")) == ["No outages are recorded for this month."]
+  expect tab.texts(css(".verdict"))
+    == ["No outages are recorded for this month. No credits are due."]
 }

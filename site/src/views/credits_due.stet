@@ -1,0 +1,98 @@
+// What each customer is owed, and how close they came to being owed more.
+import fields
+import extra/data_table { Column, column }
+import ../rules/statements { Account, Statement }
+import ../rules/uptime { uptime_after }
+import ../words
+import ./tables { one_page }
+
+// A row of the table. The last one is the total, which has no customer.
+data Row {
+  customer: Int?,
+  name: Text,
+  contract: Text = "",
+  uptime: Text = "",
+  region: Text = "",
+  closeness: Text = "",
+  progress: F64? = none,
+  credit: Text = "",
+  reason: Text = "",
+  amount: Text,
+}
+
+pub Row is fields.Fields
+
+const columns: List<Column> = [
+  column("name", "Customer", sortable: false, cell_class: "wrap"),
+  column("uptime", "Worst uptime", sortable: false, cell_class: "wrap"),
+  column("credit", "Credit", sortable: false),
+  column("closeness", "Next level", sortable: false),
+  column("amount", "Due", sortable: false, numeric: true, cell_class: "due"),
+]
+
+pub view CreditsDue(statement: Statement) {
+  live table = data_table.table(rows_of(statement), row_key, columns, one_page)
+
+  <section class="part" id="credits">
+    <header>
+      <div><p class="eyebrow">"Under each contract"</p><h2>"Credits due"</h2></div>
+    </header>
+    if statement.accounts.is_empty() {
+      <p class="muted">"Add your customers under Contracts to see what they're owed."</p>
+    } else {
+      <data_table.Table table={@table} label="Credits due" class="totaled" cell={Cell}/>
+    }
+  </section>
+}
+
+view Cell(row: Row, field: Text) {
+  match field {
+    "name" => <div>{row.name}<small class="note">{row.contract}</small></div>
+    "amount" => "{row.amount}"
+    _ if row.customer is none => {}
+    "uptime" => <div>{row.uptime}<small class="note">{row.region}</small></div>
+    "credit" => <div>{row.credit}<small class="note">{row.reason}</small></div>
+    else => <div class="closeness">
+      {row.closeness}
+      if row.progress is some(percent) {
+        <div class="ladder" class.close={percent >= 85.0}><div style.width="{percent}%"></div></div>
+      }
+    </div>
+  }
+}
+
+fn row_key(row: Row) -> Text {
+  if row.customer is some(id) { "{id}" } else { "total" }
+}
+
+fn rows_of(statement: Statement) -> List<Row> {
+  var rows = statement.accounts.map(account => row_of(account, statement))
+  total = words.money(statement.credits_due(), statement.terms.currency)
+  rows.push(Row { customer: none, name: "Total", amount: total })
+  rows
+}
+
+fn row_of(account: Account, statement: Statement) -> Row {
+  currency = statement.terms.currency
+  Row {
+    customer: account.customer.id,
+    name: account.customer.name,
+    contract: "{account.plan.name}, {words.money(account.customer.fee, currency)} a month",
+    uptime: "{uptime_after(account.downtime, statement.days)}%",
+    region: "{account.worst_region.name}, {words.minutes(account.downtime)}",
+    closeness: words.closeness(account),
+    progress: progress_to_next(account),
+    credit: if account.credit == 0 { "None" } else { words.percent(account.credit) },
+    reason: account.reached.map(
+      it => "Missed {words.percent(it.level.below)} by {words.minutes(it.distance)}"
+    ) else "",
+    amount: words.money(account.amount, currency),
+  }
+}
+
+// How far the customer got from the level that they reached to the next one, as a percentage.
+fn progress_to_next(account: Account) -> F64? {
+  ahead = F64((try account.next).distance)
+  behind = F64(account.reached?.distance else account.downtime)
+  if ahead == 0.0 { 100.0 } else { (100.0 * behind / (behind + ahead)).round() }
+}
