@@ -1,10 +1,41 @@
+import widgets/tabs
+import widgets/toasts
+import widgets/tooltips
 import ./store
+import ./views/outage_list { OutageList }
 import ./views/statement_sheet { StatementSheet }
 import ./views/top_bar { TopBar }
+
+table Sheet | label: Str {
+  statement | "Statement"
+  outages   | "Outages"
+}
+
+var sheet = Sheet.statement
 
 view Page() {
   <div>
     <TopBar/>
-    <main><StatementSheet statement={store.statement}/></main>
+    <div class="tab-bar">
+      <tabs.Tabs
+        id="sheets"
+        aria-label="Sheets"
+        items={Sheet.all}
+        selected={@sheet}
+        on.select={@sheet = value}
+      >
+        view label(tab) { {tab.label} }
+      </tabs.Tabs>
+    </div>
+    <main>
+      <tabs.Panel id="sheets">
+        match @sheet {
+          :statement => <StatementSheet statement={store.statement}/>
+          :outages => <OutageList book={store.book}/>
+        }
+      </tabs.Panel>
+    </main>
+    <toasts.ToastList/>
+    <tooltips.Tooltips/>
   </div>
 }

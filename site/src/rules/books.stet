@@ -65,6 +65,16 @@ pub fn Book.region_names(self, ids: [RegionId]) -> List<Text> {
   @regions.filter(region => ids.has(region.id)).map(region => region.name)
 }
 
+// The months in which an outage begins, from the earliest.
+pub fn Book.months_with_outages(self) -> List<Month> {
+  var months = List<Month>()
+  for outage in @outages.sorted_by(it => it.span.from) {
+    if outage.span.from.month() is some(month) and not months.has(month) { months.push(month) }
+  }
+
+  months
+}
+
 // Each `save` replaces the record that has the same id, or else adds one.
 pub fn Book.save_region(edit self, take region: Region) {
   if @regions.any(it => it.id != region.id and is_same_name(it.name, region.name)) {

@@ -57,3 +57,5 @@ pub fn span_of(month: Month) -> Span {
   length = time.days_in_month(month.year, month.month) * minutes_a_day
   Span { from: Minute(from), to: Minute(from + length) }
 }
+
+pub fn Minute.month(self) -> Month? { Month.of(@date().year_month()) }

@@ -1,5 +1,14 @@
 // What the page's tables have in common.
+import icons { Icon }
 import extra/data_table { Query }
 
 // A statement is printed whole, so its tables have all their rows on one page.
 pub const one_page = Query { page_size: 1_000_000 }
+
+pub view RowButtons(name: Str, on.remove) {
+  <div class="row-buttons">
+    <button class="ghost icon" aria-label="Remove {name}" data-tip="Remove" on.click={on.remove()}>
+      <Icon name={icons.trash}/>
+    </button>
+  </div>
+}

@@ -1,0 +1,41 @@
+import test_tabs { css, open_tab }
+
+with test_tabs
+
+test "the month's outages are listed by time, and can be sorted by length" {
+  tab = open_tab("/")
+  tab.click("Outages")
+  expect tab.count(css("tbody tr")) == 12
+  expect tab.texts(css("tbody tr:nth-child(2) td"))[..5]
+    == ["Bad deploy of checkout", "3 Dec 14:02–14:47", "45 min", "20%", "US East, Europe"]
+  tab.click(css("th button", text: "Length"))
+  expect tab.texts(css(".title"))[..2] == ["Rate limiter misfire", "Database failover"]
+  tab.click("November 2026")
+  expect tab.texts(css(".title")) == ["Expired TLS certificate"]
+}
+
+test "removing the worst outage hands its minutes to those under it, and can be undone" {
+  tab = open_tab("/")
+  tab.click("Outages")
+  tab.click("Remove Database failover")
+  tab.click("Statement")
+
+  // Its 18 minutes become 11 at 20% and 7 at 60%.
+  expect tab.texts(css(".gauge .used"))[0] == "60.7 min"
+  tab.click("Undo")
+  expect tab.texts(css(".gauge .used"))[0] == "72.3 min"
+  tab.click("Redo the change")
+  tab.reload()
+  expect tab.texts(css(".gauge .used"))[0] == "60.7 min"
+}
+
+test "two tabs keep each other's changes, and neither can undo the other's" {
+  (first, second) = (open_tab("/"), open_tab("/"))
+  first.click("Outages")
+  second.click("Outages")
+  first.click("Remove Retry storm")
+  expect first.is_visible("Undo")
+  second.click("Remove Cold caches")
+  expect first.count(css("tbody tr")) == 10 and second.count(css("tbody tr")) == 10
+  expect first.is_disabled("Undo the last change") and not first.is_visible("Undo")
+}

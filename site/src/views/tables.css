@@ -1,0 +1,1 @@
+.row-buttons { display: flex; flex: none; justify-content: end; }
