@@ -67,3 +67,10 @@ p, figure { margin: 0; }
 
 .note { display: block; color: var(--muted-foreground); font-weight: 400; }
 .totaled tbody tr:last-child > * { border-top: 1px solid var(--foreground); font-weight: 700; }
+
+dialog.editor { width: min(34rem, 100vw - 1.5rem); }
+dialog.editor h2 { margin-bottom: 1rem; }
+.pair { display: grid; grid-template-columns: repeat(auto-fit, minmax(13rem, 1fr)); gap: 1rem; align-items: start; }
+.choices { display: flex; flex-flow: row wrap; gap: 0.4rem 1.25rem; }
+.choices .field-error { flex-basis: 100%; }
+.preview { display: grid; padding: 0.6rem 0.8rem; border-radius: var(--radius); background: var(--desk); }

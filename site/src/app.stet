@@ -1,7 +1,10 @@
+import icons { Icon }
+import widgets/dialog
 import widgets/tabs
 import widgets/toasts
 import widgets/tooltips
 import ./store
+import ./views/editors { OpenEditor, new_id }
 import ./views/outage_list { OutageList }
 import ./views/statement_sheet { StatementSheet }
 import ./views/top_bar { TopBar }
@@ -26,6 +29,9 @@ view Page() {
       >
         view label(tab) { {tab.label} }
       </tabs.Tabs>
+      <button class="primary" on.click={editors.open(:outage(new_id()))}>
+        <Icon name={icons.plus}/>"Add outage"
+      </button>
     </div>
     <main>
       <tabs.Panel id="sheets">
@@ -35,6 +41,8 @@ view Page() {
         }
       </tabs.Panel>
     </main>
+    <OpenEditor/>
+    <dialog.ConfirmDialog/>
     <toasts.ToastList/>
     <tooltips.Tooltips/>
   </div>

@@ -1,6 +1,7 @@
 // How figures and times are written. Minutes are never rounded, so a printed column adds up.
 import locale
 import time
+import ./rules/books { Refusal }
 import ./rules/credits { Money }
 import ./rules/outages { NoticeHours, Outage }
 import ./rules/spans { Minute, Month, Span }
@@ -96,5 +97,14 @@ pub fn closeness(account: Account) -> Text {
     "Right on the line for {credit}"
   } else {
     "{minutes(next.distance)} short of {credit}"
+  }
+}
+
+pub fn refusal(reason: Refusal) -> Text {
+  match reason {
+    :name_taken => "That name is already taken."
+    :no_such_region => "One of those regions has been removed. Cancel, and choose again."
+    :no_such_plan => "That plan has been removed."
+    :in_use(user) => "It can't be removed while “{user}” uses it."
   }
 }

@@ -6,6 +6,7 @@ import ../rules/outages { Outage }
 import ../rules/spans { Month, span_of }
 import ../store
 import ../words
+import ./editors
 import ./tables { RowButtons, one_page }
 
 data Row { outage: Outage, minutes: Int, regions: Text, ruling: Text? }
@@ -62,7 +63,11 @@ view Cell(row: Row, field: Text) {
     "minutes" => "{words.length(row.minutes)}"
     "outage.share" => "{words.percent(outage.share)}"
     "regions" => "{row.regions}"
-    else => <RowButtons name={outage.title} on.remove={remove(outage)}/>
+    else => <RowButtons
+      name={outage.title}
+      on.open={editors.open(:outage(outage.id))}
+      on.remove={remove(outage)}
+    />
   }
 }
 

@@ -5,9 +5,18 @@ import extra/data_table { Query }
 // A statement is printed whole, so its tables have all their rows on one page.
 pub const one_page = Query { page_size: 1_000_000 }
 
-pub view RowButtons(name: Str, on.remove) {
+pub view RowButtons(name: Str, on.open, on.remove) {
   <div class="row-buttons">
-    <button class="ghost icon" aria-label="Remove {name}" data-tip="Remove" on.click={on.remove()}>
+    <button class="ghost icon" aria-label="Edit {name}" data-tip="Edit" on.click={on.open()}>
+      <Icon name={icons.pencil}/>
+    </button>
+    // A double click's second half would land on the row that has moved up.
+    <button
+      class="ghost icon"
+      aria-label="Remove {name}"
+      data-tip="Remove"
+      on.click={if event.click_count <= 1 { on.remove() }}
+    >
       <Icon name={icons.trash}/>
     </button>
   </div>

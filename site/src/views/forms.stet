@@ -1,0 +1,60 @@
+// What the page's forms have in common.
+import calls
+import editing { Draft }
+import form_state
+import widgets/dialog
+import ../rules/books { Book, Refusal, Region }
+import ../rules/units { Regions }
+import ../store
+import ../words
+
+// A form's draft is optional, since it may be adding, but a preset id means that it's always there.
+pub fn entered<T: Owned + Copy>(change: calls.Edit<T?>) -> T {
+  form_state.typed(change) else panic("a form that has an id isn't blank")
+}
+
+// If the book refuses the change, the form stays open and says why.
+pub fn submit(make_change: pure fn(edit Book) fails Refusal) {
+  store.change(make_change) catch refusal { fail calls.invalid(words.refusal(refusal)) }
+}
+
+// A dialog round a form whose id is "editor". A stray click or Escape doesn't lose what's typed.
+pub view FormDialog(title: Str, on.close, children: view()) {
+  action ask_and_close() {
+    skip if running
+
+    if form_state.is_dirty("editor") {
+      if not await dialog.confirm(
+        "Discard what you've entered?",
+        accept: "Discard",
+        decline: "Keep editing",
+        is_destructive: true,
+      ) {
+        return
+      }
+    }
+
+    await on.close()
+  }
+
+  <dialog.AlertDialog class="editor" role="dialog" aria-label={title} on.close={ask_and_close()}>
+    <h2>{title}</h2>
+    children()
+  </dialog.AlertDialog>
+}
+
+pub view FormButtons(on.cancel) {
+  <footer>
+    <button type="button" on.click={on.cancel()}>"Cancel"</button>
+    <button class="primary">"Save"</button>
+  </footer>
+}
+
+pub view RegionChoices(regions: [Region], edit chosen: Draft<Regions>) {
+  <fieldset class="choices" name="regions">
+    <legend>"Regions"</legend>
+    for region in regions {
+      <label><input type="checkbox" value={region.id} checked={edit @chosen}/>{region.name}</label>
+    }
+  </fieldset>
+}

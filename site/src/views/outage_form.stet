@@ -1,0 +1,95 @@
+// Adds an outage, or changes one.
+import calls { Edit }
+import editing { Draft }
+import widgets/toasts
+import ../rules/outages { Outage }
+import ../rules/spans { Span, span_of }
+import ../rules/units { weigh }
+import ../store
+import ../words
+import ./forms { FormButtons, FormDialog, RegionChoices }
+
+pub view OutageForm(id: Int, on.close) {
+  live saved = store.book.outages.first_where(it => it.id == id)
+  var draft = Draft.of(@saved).preset((edit new) => if @saved is none {
+    new.id.set(id)
+    new.share.set(100)
+    if store.book.regions is [only] { new.regions.set([only.id]) }
+  })
+
+  <FormDialog
+    title={if @saved is none { "New outage" } else { "Edit outage" }}
+    on.close={on.close()}
+  >
+    <form
+      id="editor"
+      key={id}
+      edits={edit @draft}
+      on.submit={
+        save(form)
+        on.close()
+      }
+    >
+      <label>"What happened" <input value={edit @draft.title} autofocus/></label>
+      <SpanFields from="Started" to="Ended" span={edit @draft.span}/>
+      <RegionChoices regions={store.book.regions} chosen={edit @draft.regions}/>
+      <label>
+        "Requests that failed (%)"
+        <input inputmode="decimal" value={edit @draft.share}/>
+      </label>
+      <label>
+        <input type="checkbox" role="switch" checked={edit @draft.announcement}/>
+        "This was announced maintenance"
+      </label>
+      if @draft.announcement.is_on() {
+        <SpanFields from="Window opened" to="Window closed" span={edit @draft.announcement.window}/>
+        <label>
+          "Customers were told (UTC)"
+          <input type="datetime-local" value={edit @draft.announcement.sent}/>
+        </label>
+      }
+      if @draft.value() is some(entered) { <Preview outage={entered}/> }
+      <FormButtons on.cancel={on.close()}/>
+    </form>
+  </FormDialog>
+}
+
+view SpanFields(from: Str, to: Str, edit span: Draft<Span>) {
+  // This saves typing the date twice. It can't be saved by mistake, since it has no length.
+  fn suggest_end() {
+    if @span.to.text().is_empty() and @span.from.value() is some(start) { @span.to.set(start) }
+  }
+
+  <div class="pair">
+    <label>
+      "{from} (UTC)" <input type="datetime-local" value={edit @span.from} on.blur={suggest_end()}/>
+    </label>
+    <label>"{to} (UTC)" <input type="datetime-local" value={edit @span.to}/></label>
+  </div>
+}
+
+view Preview(outage: Outage) {
+  length = outage.span.minutes()
+
+  <p class="preview" role="status">
+    <span>
+      "{words.length(length)} at {words.percent(outage.share)} is {words.minutes(weigh(length, outage.share))} of downtime, before anything is taken off."
+    </span>
+    if words.ruling(outage, store.book.terms.notice) is some(ruling) {
+      <strong>"{ruling}."</strong>
+    }
+  </p>
+}
+
+// An outage that's in another month takes the page there, so that it doesn't seem to vanish.
+fn save(change: Edit<Outage?>) {
+  outage = forms.entered(change)
+  forms.submit(book => {
+    book.save_outage(outage)
+    if outage.span.shared_with(span_of(book.month)) is none {
+      book.month = outage.span.from.month() else book.month
+    }
+  })
+
+  toasts.show("Saved “{outage.title}” in {words.month(store.book.month)}.")
+}

@@ -1,0 +1,18 @@
+// Steps that several page tests take.
+import test_tabs { BrowserTab, css }
+
+// Opens the form for a new outage and fills it in, but doesn't save it.
+pub fn fill_outage(tab: BrowserTab, title: Str, from: Str, to: Str, percent: Str) {
+  tab.click("Add outage")
+  tab.type("What happened", title)
+  tab.type("Started (UTC)", from)
+  tab.type("Ended (UTC)", to)
+  tab.type("Requests that failed (%)", percent)
+}
+
+pub fn totals(tab: BrowserTab) -> List<Text> {
+  tab.click("Statement")
+  tab.texts(css(".gauge .used"))
+}
+
+pub fn errors(tab: BrowserTab) -> List<Text> { tab.texts(css(".field-error, .form-error")) }
