@@ -4,6 +4,7 @@ import widgets/tabs
 import widgets/toasts
 import widgets/tooltips
 import ./store
+import ./views/contracts { Contracts }
 import ./views/editors { OpenEditor, new_id }
 import ./views/outage_list { OutageList }
 import ./views/statement_sheet { StatementSheet }
@@ -12,6 +13,7 @@ import ./views/top_bar { TopBar }
 table Sheet | label: Str {
   statement | "Statement"
   outages   | "Outages"
+  contracts | "Contracts"
 }
 
 var sheet = Sheet.statement
@@ -38,6 +40,7 @@ view Page() {
         match @sheet {
           :statement => <StatementSheet statement={store.statement}/>
           :outages => <OutageList book={store.book}/>
+          :contracts => <Contracts book={store.book}/>
         }
       </tabs.Panel>
     </main>

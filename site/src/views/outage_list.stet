@@ -6,7 +6,6 @@ import ../rules/outages { Outage }
 import ../rules/spans { Month, span_of }
 import ../store
 import ../words
-import ./editors
 import ./tables { RowButtons, one_page }
 
 data Row { outage: Outage, minutes: Int, regions: Text, ruling: Text? }
@@ -63,11 +62,7 @@ view Cell(row: Row, field: Text) {
     "minutes" => "{words.length(row.minutes)}"
     "outage.share" => "{words.percent(outage.share)}"
     "regions" => "{row.regions}"
-    else => <RowButtons
-      name={outage.title}
-      on.open={editors.open(:outage(outage.id))}
-      on.remove={remove(outage)}
-    />
+    else => <RowButtons name={outage.title} record={:outage(outage.id)}/>
   }
 }
 
@@ -92,9 +87,4 @@ fn rows_of(book: Book) -> List<Row> {
     regions: book.region_names(outage.regions).join(", "),
     ruling: words.ruling(outage, book.terms.notice),
   })
-}
-
-fn remove(outage: Outage) {
-  store.change(book => book.remove_outage(outage.id))
-  store.offer_undo("Removed “{outage.title}”.")
 }

@@ -1,13 +1,19 @@
 // What the page's tables have in common.
 import icons { Icon }
 import extra/data_table { Query }
+import ./editors { Record }
 
 // A statement is printed whole, so its tables have all their rows on one page.
 pub const one_page = Query { page_size: 1_000_000 }
 
-pub view RowButtons(name: Str, on.open, on.remove) {
+pub view RowButtons(name: Str, record: Record) {
   <div class="row-buttons">
-    <button class="ghost icon" aria-label="Edit {name}" data-tip="Edit" on.click={on.open()}>
+    <button
+      class="ghost icon"
+      aria-label="Edit {name}"
+      data-tip="Edit"
+      on.click={editors.open(record)}
+    >
       <Icon name={icons.pencil}/>
     </button>
     // A double click's second half would land on the row that has moved up.
@@ -15,7 +21,7 @@ pub view RowButtons(name: Str, on.open, on.remove) {
       class="ghost icon"
       aria-label="Remove {name}"
       data-tip="Remove"
-      on.click={if event.click_count <= 1 { on.remove() }}
+      on.click={if event.click_count <= 1 { editors.remove(record, name) }}
     >
       <Icon name={icons.trash}/>
     </button>

@@ -1,0 +1,31 @@
+import calls { Edit }
+import editing { Draft }
+import form_state
+import ../rules/books { Terms }
+import ../store
+import ./forms { FormButtons, FormDialog }
+
+pub view TermsForm(on.close) {
+  var draft = Draft.of(store.book.terms)
+
+  fn save(change: Edit<Terms>) {
+    store.change(book => book.terms = form_state.typed(change))
+    on.close()
+  }
+
+  <FormDialog title="Service terms" on.close={on.close()}>
+    <form id="editor" key="terms" edits={edit @draft} on.submit={save(form)}>
+      <label>"Name of the service" <input value={edit @draft.service} autofocus/></label>
+      <div class="pair">
+        <label>"Uptime target (%)" <input inputmode="decimal" value={edit @draft.target}/></label>
+        <label>
+          "Notice for maintenance (hours)" <input inputmode="numeric" value={edit @draft.notice}/>
+        </label>
+      </div>
+      <label>
+        "Currency code" <input autocapitalize="characters" value={edit @draft.currency}/>
+      </label>
+      <FormButtons on.cancel={on.close()}/>
+    </form>
+  </FormDialog>
+}
