@@ -40,7 +40,7 @@ view Page() {
         match @sheet {
           :statement => <StatementSheet statement={store.statement}/>
           :outages => <OutageList book={store.book}/>
-          :contracts => <Contracts book={store.book}/>
+          :contracts => <Contracts book={store.book} days={store.statement.days}/>
         }
       </tabs.Panel>
     </main>

@@ -65,6 +65,10 @@ pub fn Book.region_names(self, ids: [RegionId]) -> List<Text> {
   @regions.filter(region => ids.has(region.id)).map(region => region.name)
 }
 
+pub fn Book.plan_of(self, customer: Customer) -> Plan {
+  @plans.first_where(plan => plan.id == customer.plan) else panic("a book has its customers' plans")
+}
+
 // The months in which an outage begins, from the earliest.
 pub fn Book.months_with_outages(self) -> List<Month> {
   var months = List<Month>()

@@ -51,18 +51,17 @@ pub fn Statement.new(book: Book) -> Statement {
     RegionTotal { region, ledger: Ledger(book.outages, region.id, span_of(month), terms.notice) }
   })
 
-  accounts = book.customers.map(customer => settle(customer, book.plans, regions, days))
+  accounts = book.customers.map(customer => settle(customer, book, regions, days))
   Statement { terms, month, days, allowance: allowance(terms.target, days), regions, accounts }
 }
 
-fn settle(customer: Customer, plans: [Plan], regions: [RegionTotal], days: Days) -> Account {
+fn settle(customer: Customer, book: Book, regions: [RegionTotal], days: Days) -> Account {
   claim identical(result.customer, customer) and is_judged_by_worst(result, regions)
-  claim plans.has(result.plan) and result.plan.id == customer.plan
+  claim book.plans.has(result.plan) and result.plan.id == customer.plan
   claim result.credit == result.plan.credit(result.downtime, days)
   claim result.amount == amount_due(customer.fee, result.credit)
 
-  plan =
-    plans.first_where(it => it.id == customer.plan) else panic("a book has its customers' plans")
+  plan = book.plan_of(customer)
   worst = regions.filter(it => customer.regions.has(it.region.id)).max_by(it => it.ledger.total)
     else panic("a book has its customers' regions")
   downtime = worst.ledger.total

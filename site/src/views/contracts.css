@@ -13,3 +13,11 @@
 .tiles > li { padding: 0.4rem 1rem; border: 1px solid var(--border); border-radius: var(--radius); }
 .tiles header { display: flex; align-items: center; justify-content: space-between; margin-inline-end: -0.5rem; }
 .tiles strong { overflow-wrap: anywhere; }
+
+.level {
+  display: flex;
+  align-items: center;
+  justify-content: space-between;
+  padding-block: 0.4rem;
+  border-top: 1px solid var(--border);
+}

@@ -1,11 +1,14 @@
 // The terms that a statement is worked out under.
 import icons { Icon }
 import ../rules/books { Book, Region, Terms }
+import ../rules/credits { Plan }
+import ../rules/uptime { Days, allowance }
 import ../words
+import ./customer_list { CustomerList }
 import ./editors { new_id }
 import ./tables { RowButtons }
 
-pub view Contracts(book: Book) {
+pub view Contracts(book: Book, days: Days) {
   <div class="sheet">
     <ServiceTerms terms={book.terms}/>
     <Listing
@@ -15,6 +18,17 @@ pub view Contracts(book: Book) {
       on.add={editors.open(:region(new_id()))}
     >
       <RegionList regions={book.regions}/>
+    </Listing>
+    <Listing id="plans" title="Credit plans" adds="Add plan" on.add={editors.open(:plan(new_id()))}>
+      <PlanList plans={book.plans} days={days}/>
+    </Listing>
+    <Listing
+      id="customers"
+      title="Customers"
+      adds="Add customer"
+      on.add={editors.open(:customer(new_id()))}
+    >
+      <CustomerList book={book}/>
     </Listing>
   </div>
 }
@@ -60,6 +74,35 @@ view RegionList(regions: [Region]) {
         <header>
           <strong>{region.name}</strong><RowButtons name={region.name} record={:region(region.id)}/>
         </header>
+      </li>
+    }
+  </ul>
+}
+
+view PlanList(plans: [Plan], days: Days) {
+  if plans.is_empty() {
+    <p class="muted">
+      "Add a plan to say what credit is due at each level of uptime. Customers need one."
+    </p>
+  }
+  <ul class="tiles">
+    for plan in plans {
+      <li>
+        <header>
+          <strong>{plan.name}</strong><RowButtons name={plan.name} record={:plan(plan.id)}/>
+        </header>
+        if plan.levels.is_empty() { <p class="level muted">"No credits"</p> }
+        for i, level in plan.levels.sorted_by(it => -it.below.units) key i {
+          <p class="level">
+            <span>
+              "Below {words.percent(level.below)} "
+              <small class="note">
+                "over {words.minutes(allowance(level.below, days))} this month "
+              </small>
+            </span>
+            <b>"{words.percent(level.credit)} back"</b>
+          </p>
+        }
       </li>
     }
   </ul>

@@ -49,3 +49,67 @@ test "a region that's in use can't be removed" {
   expect tab.is_visible("It can't be removed while “Bad deploy of checkout” uses it.")
   expect totals(tab).size == 3
 }
+
+test "plans and customers are listed as they were entered" {
+  tab = open_tab("/")
+  tab.click("Contracts")
+  expect tab.texts(css("#plans li:last-child .level")) == [
+    "Below 99.95% over 22.32 min this month 10% back",
+    "Below 99.9% over 44.64 min this month 25% back",
+    "Below 99.8% over 89.28 min this month 50% back",
+  ]
+  expect tab.texts(css("#customers tbody tr:first-child td"))[..4]
+    == ["Halcyon Bank", "Enterprise", "US East, Europe", "$18,000.00"]
+}
+
+test "a new customer on a new plan is credited by their worst region" {
+  tab = open_tab("/")
+  tab.click("Contracts")
+  tab.click("Add plan")
+  tab.type("Name", "Platinum")
+  tab.click("Add level")
+  tab.type("Uptime below (%), level 2", "99.95")
+  tab.type("Credit (% of fee), level 2", "7.5")
+  tab.click("Save")
+  expect errors(tab) == ["This is required."]
+  tab.click("Remove level 1")
+  tab.click("Save")
+
+  tab.click("Add customer")
+  tab.type("Name", "Orbit")
+  tab.type("Plan", "Platinum")
+  tab.type("Monthly fee (USD)", "1000")
+  tab.click("Asia Pacific")
+  tab.click("Europe")
+  tab.click("Save")
+  tab.click("Statement")
+  expect tab.texts(css("td.due"))[6..] == ["$75.00", "$5,850.00"]
+  expect tab.texts(css(".closeness"))[6] == "Already at the top level"
+}
+
+test "changing a plan or a fee changes the credits" {
+  tab = open_tab("/")
+  tab.click("Contracts")
+  tab.click("Edit Standard")
+  tab.type("Credit (% of fee), level 1", "20")
+  tab.click("Save")
+  tab.click("Edit Kite & Anchor")
+  tab.type("Monthly fee (USD)", "3000")
+  tab.click("Save")
+  tab.click("Statement")
+  expect tab.texts(css("td.due"))[1] == "$600.00"
+}
+
+test "a plan can be removed once its customers have gone" {
+  tab = open_tab("/")
+  tab.click("Contracts")
+  tab.click("Remove Enterprise")
+  expect tab.is_visible("It can't be removed while “Halcyon Bank” uses it.")
+  for name in ["Halcyon Bank", "Nordlicht Energie", "Sakura Logistics", "Enterprise"] {
+    tab.click("Remove {name}")
+  }
+
+  expect tab.texts(css("#plans strong")) == ["Standard"]
+  tab.click("Statement")
+  expect tab.texts(css("td.due")) == ["$240.00", "$0.00", "$85.00", "$325.00"]
+}

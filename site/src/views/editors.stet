@@ -2,11 +2,13 @@
 import widgets/toasts
 import ../store
 import ../words
+import ./customer_form { CustomerForm }
 import ./outage_form { OutageForm }
+import ./plan_form { PlanForm }
 import ./region_form { RegionForm }
 import ./terms_form { TermsForm }
 
-pub type Record = outage(Int) | region(Int)
+pub type Record = outage(Int) | region(Int) | plan(Int) | customer(Int)
 
 type Editing = nothing | terms | record(Record)
 
@@ -15,7 +17,16 @@ var editing = Editing.nothing
 // Ids are random, so that two tabs don't give the same one to different records.
 pub fn new_id() -> Int { Random.below(1 << 50) }
 
-pub fn open(record: Record) { @editing = :record(record) }
+// A form that couldn't be completed isn't opened.
+pub fn open(record: Record) {
+  if record is :outage(_) | :customer(_) and store.book.regions.is_empty() {
+    toasts.show("First add a region, under Contracts.", kind: :warning)
+  } else if record is :customer(_) and store.book.plans.is_empty() {
+    toasts.show("First add a plan for the customer to be on.", kind: :warning)
+  } else {
+    @editing = :record(record)
+  }
+}
 
 pub fn open_terms() { @editing = :terms }
 
@@ -25,6 +36,8 @@ pub fn remove(record: Record, name: Str) {
   store.change(book => match record {
     :outage(id) => book.remove_outage(id)
     :region(id) => book.remove_region(id)
+    :plan(id) => book.remove_plan(id)
+    :customer(id) => book.remove_customer(id)
   }) catch refusal {
     return toasts.show(words.refusal(refusal), kind: :warning)
   }
@@ -38,5 +51,7 @@ pub view OpenEditor() {
     :terms => <TermsForm on.close={close()}/>
     :record(:outage(id)) => <OutageForm id={id} on.close={close()}/>
     :record(:region(id)) => <RegionForm id={id} on.close={close()}/>
+    :record(:plan(id)) => <PlanForm id={id} on.close={close()}/>
+    :record(:customer(id)) => <CustomerForm id={id} on.close={close()}/>
   }
 }

@@ -1,0 +1,43 @@
+import calls { Edit }
+import editing { Draft }
+import ../rules/books { Customer }
+import ../store
+import ./forms { FormButtons, FormDialog, RegionChoices }
+
+pub view CustomerForm(id: Int, on.close) {
+  live saved = store.book.customers.first_where(it => it.id == id)
+  var draft = Draft.of(@saved).preset((edit new) => if @saved is none {
+    new.id.set(id)
+    if store.book.plans.first() is some(plan) { new.plan.set(plan.id) }
+    if store.book.regions is [only] { new.regions.set([only.id]) }
+  })
+
+  fn save(change: Edit<Customer?>) {
+    forms.submit(book => book.save_customer(forms.entered(change)))
+    on.close()
+  }
+
+  <FormDialog
+    title={if @saved is none { "New customer" } else { "Edit customer" }}
+    on.close={on.close()}
+  >
+    <form id="editor" key={id} edits={edit @draft} on.submit={save(form)}>
+      <label>"Name" <input value={edit @draft.name} autofocus/></label>
+      <div class="pair">
+        <label>
+          "Plan"
+          <select value={edit @draft.plan}>
+            for plan in store.book.plans { <option value={plan.id}>{plan.name}</option> }
+          </select>
+        </label>
+        <label>
+          "Monthly fee ({store.book.terms.currency})"
+          <input inputmode="decimal" value={edit @draft.fee}/>
+        </label>
+      </div>
+      <RegionChoices regions={store.book.regions} chosen={edit @draft.regions}/>
+      <p class="muted">"Their credit goes by whichever of these regions had the most downtime."</p>
+      <FormButtons on.cancel={on.close()}/>
+    </form>
+  </FormDialog>
+}

@@ -1,0 +1,68 @@
+import calls { Edit }
+import editing { Draft }
+import icons { Icon }
+import ../rules/credits { Level, Plan }
+import ../store
+import ./forms { FormButtons, FormDialog }
+
+pub view PlanForm(id: Int, on.close) {
+  live saved = store.book.plans.first_where(it => it.id == id)
+  var draft = Draft.of(@saved).preset((edit new) => if @saved is none {
+    new.id.set(id)
+    new.levels.add().below.set(store.book.terms.target)
+  })
+
+  fn save(change: Edit<Plan?>) {
+    forms.submit(book => book.save_plan(forms.entered(change)))
+    on.close()
+  }
+
+  <FormDialog title={if @saved is none { "New plan" } else { "Edit plan" }} on.close={on.close()}>
+    <form id="editor" key={id} edits={edit @draft} on.submit={save(form)}>
+      <label>"Name" <input value={edit @draft.name} autofocus/></label>
+      <p class="muted">"A customer gets the largest credit of the levels that were reached."</p>
+      for i in 0..@draft.levels.size {
+        <LevelFields
+          number={i + 1}
+          level={edit @draft.levels[i]}
+          on.remove={_ = @draft.levels.remove(i)}
+        />
+      }
+      <div>
+        <button type="button" on.click={_ = @draft.levels.add()}>
+          <Icon name={icons.plus}/>"Add level"
+        </button>
+      </div>
+      <FormButtons on.cancel={on.close()}/>
+    </form>
+  </FormDialog>
+}
+
+view LevelFields(number: Int, edit level: Draft<Level>, on.remove) {
+  <div class="level">
+    <label>
+      "Uptime below (%)"
+      <input
+        inputmode="decimal"
+        aria-label="Uptime below (%), level {number}"
+        value={edit @level.below}
+      />
+    </label>
+    <label>
+      "Credit (% of fee)"
+      <input
+        inputmode="decimal"
+        aria-label="Credit (% of fee), level {number}"
+        value={edit @level.credit}
+      />
+    </label>
+    <button
+      type="button"
+      class="ghost icon"
+      aria-label="Remove level {number}"
+      on.click={if event.click_count <= 1 { on.remove() }}
+    >
+      <Icon name={icons.x}/>
+    </button>
+  </div>
+}
