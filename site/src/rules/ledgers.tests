@@ -1,3 +1,4 @@
+import ./episodes { episodes_of }
 import ./helpers { announced, incident, span }
 import ./outages { Announcement }
 import ./spans { Minute }
@@ -84,4 +85,5 @@ test "every line matches a count that's made minute by minute" (sketches: List<S
 
   expect found == expected
   expect ledger.total.units == expected.sum(it => it.2)
+  expect episodes_of(ledger).sum(episode => episode.counted()) == ledger.total
 }

@@ -1,11 +1,13 @@
 // A region's total, line by line.
 import fields
 import extra/data_table { Column, column }
+import ../rules/episodes { episodes_of }
 import ../rules/ledgers { Item, Ledger }
 import ../rules/outages { NoticeHours }
 import ../rules/statements { RegionTotal, Statement }
 import ../rules/units { Downtime }
 import ../words
+import ./close_up { CloseUp }
 import ./tables { one_page }
 
 pub view Itemized(statement: Statement, total: RegionTotal) {
@@ -57,17 +59,31 @@ const columns: List<Column> = [
 
 view Lines(name: Str, ledger: Ledger, notice: NoticeHours) {
   live table = data_table.table(lines_of(ledger, notice), line_key, columns, one_page)
+  var chosen_outage: Int? = none
+  live all_episodes = episodes_of(ledger)
+  live drawn = @all_episodes.first_where(it => it.has(@chosen_outage))
+    else @all_episodes.max_by(it => it.taken_off())
 
   <data_table.Table table={@table} label="Downtime in {name}" class="totaled" cards={false}>
     view cell(line, field) {
-      if field == "title" {
-        <span class="title">{line.title}</span>
+      if field == "title" and line.outage is not none {
+        <button
+          class="plain title"
+          aria-pressed={@drawn?.has(line.outage) else false}
+          on.click={@chosen_outage = line.outage}
+        >
+          {line.title}
+        </button>
         if line.ruling is some(ruling) { <small class="note">{ruling}</small> }
       } else {
         {@table.cell_text(line, field)}
       }
     }
   </data_table.Table>
+  if @drawn is some(episode) { <CloseUp episode={episode}/> }
+  if @all_episodes.size > 1 {
+    <small class="note screen-only">"Choose an outage in the table to draw it here."</small>
+  }
 }
 
 fn line_key(line: Line) -> Text {

@@ -6,7 +6,7 @@ test "a region's lines add up to its total, across and down" {
   tab = open_tab("/")
   expect tab.texts(css("#region-2 .title")) == [
     "Bad deploy of checkout", "Database upgrade", "Cold caches", "DNS provider outage",
-    "Queue backlog", "Rate limiter misfire", "Total minutes",
+    "Queue backlog", "Rate limiter misfire",
   ]
   expect tab.texts(css("#region-2 td:nth-child(4)"))
     == ["9.0", "74.0", "9.0", "8.4", "5.5", "0.9", "106.8"]
@@ -14,6 +14,7 @@ test "a region's lines add up to its total, across and down" {
   expect tab.texts(css("#region-2 td.overlapped")) == ["–", "–", "−2.7", "–", "–", "−0.9", "−3.6"]
   expect tab.texts(css("#region-2 td.counted"))
     == ["9.0", "14.0", "6.3", "8.4", "5.5", "0.0", "43.2"]
+  expect tab.texts(css("#region-2 tbody tr:last-child td"))[0] == "Total minutes"
   expect tab.is_visible("43.2 of 44.64 min allowed")
 }
 
