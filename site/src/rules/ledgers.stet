@@ -1,7 +1,7 @@
 // A region's itemized total for a period.
 import ./outages { NoticeHours, Outage }
 import ./overlaps { Charge, resolve, worst_share }
-import ./spans { Span }
+import ./spans { Minute, Span }
 import ./units { Downtime, RegionId, weigh }
 
 // One outage's line. `span` is the part of the outage that falls in the period.
@@ -62,6 +62,20 @@ pub fn Ledger.new(
     minute => worst_share(in_region, minute, notice),
   )
   Ledger { items, charges, total }
+}
+
+// The minute during which the running total went past this limit, if it did.
+pub fn Ledger.minute_past(self, limit: Downtime) -> Minute? {
+  var left = limit
+  for charge in @charges {
+    if charge.downtime() > left {
+      return Minute(Int(charge.span.from) + left.units / charge.share.units)
+    }
+
+    left -= charge.downtime()
+  }
+
+  none
 }
 
 // The rule for a region's total: each minute counts once, at the worst share in that region.

@@ -1,7 +1,6 @@
 import ./episodes { episodes_of }
 import ./helpers { announced, incident, span }
 import ./outages { Announcement }
-import ./spans { Minute }
 import ./units { Share }
 
 fn december(outages: [Outage]) -> Ledger {
@@ -30,6 +29,12 @@ test "other regions and other months are left out" {
   elsewhere = Outage { ..incident(1, "03 10:00", "03 11:00", 100), regions: [2] }
   ledger = december([elsewhere, incident(2, "2026-11-30 23:00", "01 00:00", 100)])
   expect ledger.items.is_empty() and ledger.total == 0
+}
+
+test "a limit isn't passed by just reaching it" {
+  ledger = december([incident(1, "03 10:00", "03 10:20", 50)])
+  expect ledger.minute_past(10) is none
+  expect ledger.minute_past(5)?.clock() == "10:10"
 }
 
 // The generated outages are crowded into a few hours, so that they overlap and tie often.

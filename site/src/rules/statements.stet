@@ -92,5 +92,10 @@ pub fn Statement.credits_due(self) -> Money { @accounts.sum(account => account.a
 
 pub fn Statement.is_over(self, total: RegionTotal) -> Bool { total.ledger.total > @allowance }
 
+// The largest total, or the allowance if that's larger.
+pub fn Statement.largest_figure(self) -> Downtime {
+  max(@allowance, @regions.map(it => it.ledger.total).max() else 0)
+}
+
 // The lines of all the regions together.
 pub fn Statement.items(self) -> List<Item> { @regions.flat_map(it => it.ledger.items) }

@@ -22,6 +22,7 @@
 .excused dd::before, .overlapped dd::before { content: "−"; }
 .counted dd::before { content: "="; }
 
+.usage { display: grid; grid-template-columns: 2fr 3fr; gap: 2rem 3rem; margin-top: 1rem; }
 .gauges { display: grid; gap: 1.4rem; align-content: start; margin: 0; padding: 0; list-style: none; }
 .gauge { display: grid; grid-template-columns: 1fr auto; gap: 0.4rem 1rem; align-items: baseline; }
 .gauge > :first-child { overflow-wrap: anywhere; }
@@ -42,6 +43,7 @@
 }
 
 @media screen and (max-width: 44rem) {
+  .usage { grid-template-columns: 1fr; }
   .reckoning { grid-template-columns: 1fr; gap: 0.25rem; padding: 0.75rem 1rem; }
   .reckoning > div { display: flex; align-items: baseline; justify-content: space-between; }
   .reckoning dd { font-size: 1.4rem; }

@@ -4,9 +4,7 @@ import ../rules/statements { RegionTotal, Statement }
 import ../rules/units { Downtime }
 import ../rules/uptime { uptime_after }
 import ../words
-
-// The style sheet has this many colors for regions.
-pub const series_count = 6
+import ./month_chart { MonthChart, series_count }
 
 pub view Overview(statement: Statement) {
   terms = statement.terms
@@ -24,11 +22,16 @@ pub view Overview(statement: Statement) {
     </header>
     <p class="verdict">"{verdict(statement)} {owing(statement)}"</p>
     <Reckoning statement={statement}/>
-    <ul class="gauges">
-      for index, total in statement.regions key total.region.id {
-        <li class="series-{index % series_count}"><Gauge statement={statement} total={total}/></li>
-      }
-    </ul>
+    <div class="usage">
+      <ul class="gauges">
+        for index, total in statement.regions key total.region.id {
+          <li class="series-{index % series_count}">
+            <Gauge statement={statement} total={total}/>
+          </li>
+        }
+      </ul>
+      <MonthChart statement={statement}/>
+    </div>
   </section>
 }
 
@@ -65,8 +68,7 @@ view Term(label: Str, amount: Downtime, ...div) {
 // All the gauges have one scale, so that the allowance is a straight line through them.
 view Gauge(statement: Statement, total: RegionTotal) {
   (used, allowed) = (total.ledger.total, statement.allowance)
-  longest = max(allowed, statement.regions.map(it => it.ledger.total).max() else 0)
-  scale = 100.0 / max(F64(longest), 0.0001)
+  scale = 100.0 / max(F64(statement.largest_figure()), 0.0001)
 
   <div class="gauge" class.over={statement.is_over(total)}>
     <strong>{total.region.name}</strong>

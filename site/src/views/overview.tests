@@ -30,3 +30,15 @@ test "each month has its own allowance and totals, and the choice outlasts a rel
   expect tab.texts(css(".verdict"))
     == ["No outages are recorded for this month. No credits are due."]
 }
+
+test "the chart climbs to each total, and marks where the allowance ran out" {
+  tab = open_tab("/")
+
+  // US East has used 38.4 by 09:12 on the 15th, and passes 44.64 in its 18th minute at 35%.
+  expect tab.is_visible("Running totals through the month. US East ran out on 15 Dec at 09:29.")
+  expect tab.attribute(css(".crossing"), "style") == "left: 46.44%; top: 38.3%;"
+
+  // Asia Pacific's last outage takes it from 17.4 to 19.65, on a scale of 72.3.
+  line = tab.attribute(css(".series-2 polyline"), "points") else ""
+  expect line.ends_with(" 69.31,75.9 69.51,72.8 100,72.8")
+}
