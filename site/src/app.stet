@@ -3,20 +3,14 @@ import widgets/dialog
 import widgets/tabs
 import widgets/toasts
 import widgets/tooltips
+import ./sheets { Sheet }
 import ./store
+import ./views/banners { Banners }
 import ./views/contracts { Contracts }
 import ./views/editors { OpenEditor, new_id }
 import ./views/outage_list { OutageList }
 import ./views/statement_sheet { StatementSheet }
 import ./views/top_bar { TopBar }
-
-table Sheet | label: Str {
-  statement | "Statement"
-  outages   | "Outages"
-  contracts | "Contracts"
-}
-
-var sheet = Sheet.statement
 
 view Page() {
   <div>
@@ -26,8 +20,8 @@ view Page() {
         id="sheets"
         aria-label="Sheets"
         items={Sheet.all}
-        selected={@sheet}
-        on.select={@sheet = value}
+        selected={sheets.shown}
+        on.select={sheets.show(value)}
       >
         view label(tab) { {tab.label} }
       </tabs.Tabs>
@@ -36,8 +30,9 @@ view Page() {
       </button>
     </div>
     <main>
+      <Banners/>
       <tabs.Panel id="sheets">
-        match @sheet {
+        match sheets.shown {
           :statement => <StatementSheet statement={store.statement}/>
           :outages => <OutageList book={store.book}/>
           :contracts => <Contracts book={store.book} days={store.statement.days}/>

@@ -14,6 +14,7 @@ live saved =
   storage.slot("book", example_book(), area: :unsent, on.outside_change: forget_history())
 
 pub live book = @saved.value
+pub live is_unreadable = @saved.is_unreadable
 pub live statement = Statement(@book)
 
 pub fn show_month(month: Month) { @saved.change(book => book.month = month) }

@@ -22,10 +22,10 @@ pub type Refusal = name_taken | no_such_region | no_such_plan | in_use(by: Text)
 
 // A saved book or a backup that breaks one of these claims can't be read.
 pub type Book {
-  pub terms: Terms,
+  pub readonly terms: Terms,
   // The month that's on show. It's kept here so that Undo goes back to where the change was made.
   pub month: Month,
-  pub is_example: Bool = false,
+  pub readonly is_example: Bool = false,
   pub readonly regions: List<Region>,
   pub readonly outages: List<Outage>,
   pub readonly plans: List<Plan>,
@@ -79,7 +79,13 @@ pub fn Book.months_with_outages(self) -> List<Month> {
   months
 }
 
-// Each `save` replaces the record that has the same id, or else adds one.
+// Someone who renames the example's service has made it their own.
+pub fn Book.save_terms(edit self, take terms: Terms) {
+  if terms.service != @terms.service { @is_example = false }
+  @terms = terms
+}
+
+// Each of these replaces the record that has the same id, or else adds one.
 pub fn Book.save_region(edit self, take region: Region) {
   if @regions.any(it => it.id != region.id and is_same_name(it.name, region.name)) {
     fail Refusal.name_taken

@@ -24,6 +24,16 @@ test "new terms change the allowance, what's excused and the currency" {
   )
 }
 
+test "the example stops being one when its service is renamed" {
+  tab = open_tab("/")
+  tab.click("Contracts")
+  expect tab.is_visible("This is a made-up example.")
+  tab.click("Edit terms")
+  tab.type("Name of the service", "Search")
+  tab.click("Save")
+  expect not tab.is_visible("This is a made-up example.")
+}
+
 test "a region needs a name of its own, and keeps its outages when it's renamed" {
   tab = open_tab("/")
   tab.click("Contracts")

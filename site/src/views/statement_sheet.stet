@@ -1,14 +1,30 @@
 import ../rules/statements { Statement }
+import ../sheets
 import ./credits_due { CreditsDue }
 import ./itemized { Itemized }
 import ./overview { Overview }
 
 pub view StatementSheet(statement: Statement) {
+  if statement.regions.is_empty() {
+    <FirstSteps/>
+    return
+  }
+
   <div class="sheet">
     <Overview statement={statement}/>
     <CreditsDue statement={statement}/>
     for total in statement.regions key total.region.id {
       <Itemized statement={statement} total={total}/>
     }
+  </div>
+}
+
+view FirstSteps() {
+  <div class="empty">
+    <h1>"Nothing to add up yet"</h1>
+    <p>
+      "Name your regions, then add the month's outages. Add plans and customers to see the credits due."
+    </p>
+    <button on.click={sheets.show(:contracts)}>"Set up regions"</button>
   </div>
 }

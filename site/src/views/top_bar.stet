@@ -1,4 +1,8 @@
 import icons { Icon }
+import uploads
+import widgets/dialog
+import widgets/menus
+import ../backups
 import ../rules/spans { Month }
 import ../store
 import ../words
@@ -8,6 +12,7 @@ pub view TopBar() {
     <p class="name"><img src="/icon.svg" alt="" width="26" height="26"/>"Downtime Added Up"</p>
     <MonthPicker/>
     <UndoButtons/>
+    <MoreMenu/>
   </header>
 }
 
@@ -49,4 +54,43 @@ view MonthPicker() {
       <Icon name={icons.chevron_right}/>
     </button>
   </div>
+}
+
+view MoreMenu() {
+  var is_restoring = false
+
+  <menus.Menu class="ghost icon" aria-label="More">
+    view label() { <Icon name={icons.ellipsis}/> }
+    <menus.MenuItem on.click={backups.download()}>"Download a backup"</menus.MenuItem>
+    <menus.MenuItem on.click={@is_restoring = true}>"Restore a backup…"</menus.MenuItem>
+    <hr/>
+    <menus.MenuItem on.click={backups.load_example()}>"Load the example"</menus.MenuItem>
+    <menus.MenuItem on.click={backups.start_afresh()}>"Start afresh"</menus.MenuItem>
+  </menus.Menu>
+  if @is_restoring { <RestoreDialog on.close={@is_restoring = false}/> }
+}
+
+view RestoreDialog(on.close) {
+  fn restore(files: [File]) {
+    backups.restore(files.first() else return)
+    on.close()
+  }
+
+  <dialog.Dialog class="editor" aria-label="Restore a backup" on.close={on.close()}>
+    <h2>"Restore a backup"</h2>
+    <uploads.DropZone class="empty" on.files={restore(value)}>
+      <p>"Drop a backup here. It takes the place of all that's on the page."</p>
+      <div class="row">
+        <button on.click={on.close()}>"Cancel"</button>
+        <uploads.FileButton
+          class="primary"
+          accept=".json"
+          multiple={false}
+          on.files={restore(value)}
+        >
+          "Choose a file"
+        </uploads.FileButton>
+      </div>
+    </uploads.DropZone>
+  </dialog.Dialog>
 }

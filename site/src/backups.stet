@@ -1,0 +1,64 @@
+// Saves the whole book to a file, or puts another book in its place.
+import browser
+import json
+import time
+import widgets/dialog
+import widgets/toasts
+import ./rules/books { Book, Terms }
+import ./rules/example { example_book }
+import ./rules/spans { Month }
+import ./sheets
+import ./store
+
+pub fn download() {
+  name = "downtime-backup-{time.date(Clock.now())}.json"
+  Files.download(File([json.encode(store.book)], name))
+}
+
+pub action restore(file: File) {
+  queue if running
+
+  text = await Files.read_text(file) else ""
+  book = json.try_decode<Book>(text) else return toasts.show(
+    "That isn't a backup from this page, so nothing has changed.",
+    kind: :error,
+  )
+  _ = await replace_book(book, "Restored the backup.")
+}
+
+pub action start_afresh() {
+  skip if running
+
+  // Until the middle of a month, it's the last one that's being accounted for.
+  month = Month.of(time.date(Clock.now() - 24h * 15).year_month()) else store.book.month
+  terms = Terms { service: "My service", target: 99.9, notice: 72, currency: "USD" }
+  if await replace_book(Book(terms, month), "Started afresh.") { sheets.show(:contracts) }
+}
+
+pub action load_example() {
+  skip if running
+
+  if await replace_book(example_book(), "Loaded the example.") { sheets.show(:statement) }
+}
+
+// Asks first, unless there's only the untouched example to lose. Returns false if they say no.
+fn replace_book(next: Book, message: Str) -> Bool {
+  example = example_book()
+  var current = copy store.book
+  current.month = example.month
+  if current != example {
+    detail = "Every month's outages will go, and so will your regions, plans and customers."
+    if not await dialog.confirm(
+      "Replace everything?",
+      detail: detail,
+      accept: "Replace",
+      is_destructive: true,
+    ) {
+      return false
+    }
+  }
+
+  store.change(book => book = copy next)
+  store.offer_undo(message)
+  true
+}

@@ -1,0 +1,70 @@
+import test_tabs { BrowserTab, css, open_tab }
+import ./views/steps { fill_outage, totals }
+
+with test_tabs
+
+fn drop_backup(tab: BrowserTab, bytes: [u8]) {
+  tab.add_file("backup.json", "application/json", bytes)
+  tab.click("More")
+  tab.click("Restore a backup…")
+  tab.drop_files(css(".drop-zone"), ["backup.json"])
+}
+
+test "someone who starts their own is led from an empty page to a total" {
+  tab = open_tab("/")
+  tab.click("Start your own")
+  expect not tab.is_visible("Start your own")
+  tab.click("Statement")
+  tab.click("Add outage")
+  expect tab.is_visible("First add a region, under Contracts.")
+  tab.click("Set up regions")
+  tab.click("Add region")
+  tab.type("Name", "Global")
+  tab.click("Save")
+  tab.click("Add customer")
+  expect tab.is_visible("First add a plan for the customer to be on.")
+
+  // The only region is chosen already.
+  fill_outage(tab, "Bad config", "2027-02-03T10:00", "2027-02-03T10:30", "50")
+  tab.click("Save")
+  expect totals(tab) == ["15 min"] and tab.is_visible("40.32 min allowed in each region")
+}
+
+test "work isn't replaced without asking, and then it can be undone" {
+  tab = open_tab("/")
+  tab.click("Outages")
+  tab.click("Remove Database failover")
+  tab.click("Start your own")
+  tab.click("Cancel")
+  expect totals(tab)[0] == "60.7 min"
+  tab.click("More")
+  tab.click("Load the example")
+  tab.click("Replace")
+  expect totals(tab)[0] == "72.3 min"
+  tab.click("Undo")
+  expect totals(tab)[0] == "60.7 min"
+}
+
+test "a backup carries the book to another browser" {
+  tab = open_tab("/")
+  tab.click("Outages")
+  tab.click("Remove Database failover")
+  tab.click("More")
+  tab.click("Download a backup")
+  other = open_tab("/", browser: "laptop")
+  drop_backup(other, tab.downloads()[0].body)
+  expect totals(other) == ["60.7 min", "43.2 min", "19.65 min"]
+}
+
+test "a file that isn't a backup changes nothing" {
+  tab = open_tab("/")
+  drop_backup(tab, `{"outages": []}`)
+  expect tab.is_visible("That isn't a backup from this page, so nothing has changed.")
+  expect tab.is_disabled("Undo the last change")
+}
+
+test "damaged storage is reported" {
+  tab = open_tab("/")
+  tab.store(:unsent, "book", "nonsense")
+  expect tab.has_text(css(".banner"), "can't be read")
+}

@@ -1,0 +1,10 @@
+// Which of the page's three sheets is on top.
+pub table Sheet | label: Str {
+  statement     | "Statement"
+  outages       | "Outages"
+  contracts     | "Contracts"
+}
+
+pub var shown = Sheet.statement
+
+pub fn show(sheet: Sheet) { @shown = sheet }
