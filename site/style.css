@@ -7,6 +7,7 @@
   --serif: "Iowan Old Style", Charter, "Palatino Linotype", Georgia, "Liberation Serif", serif;
   --desk: light-dark(#f3efe8, #151311);
   --paper: light-dark(#fff, #1e1b19);
+  --background: var(--paper);
 
   /* A minute has the same color wherever it's shown. */
   --counted: light-dark(#b4432a, #f08a6e);
@@ -17,7 +18,6 @@
 html, body { background: var(--desk); }
 
 main {
-  --background: var(--paper);
   max-width: 70rem;
   margin: 0 auto 4rem;
   padding: clamp(1rem, 4vw, 3rem);
@@ -74,3 +74,11 @@ dialog.editor h2 { margin-bottom: 1rem; }
 .choices { display: flex; flex-flow: row wrap; gap: 0.4rem 1.25rem; }
 .choices .field-error { flex-basis: 100%; }
 .preview { display: grid; padding: 0.6rem 0.8rem; border-radius: var(--radius); background: var(--desk); }
+
+@media print {
+  :root { --font-size: 11px; --spacing: 3px; font-size: 12px; }
+  html, body { background: none; }
+  main { max-width: none; margin: 0; padding: 0; border: 0; box-shadow: none; }
+  .part { break-inside: avoid; }
+  .screen-only { display: none !important; }
+}

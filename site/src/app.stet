@@ -15,7 +15,7 @@ import ./views/top_bar { TopBar }
 view Page() {
   <div>
     <TopBar/>
-    <div class="tab-bar">
+    <div class="tab-bar screen-only">
       <tabs.Tabs
         id="sheets"
         aria-label="Sheets"
@@ -25,6 +25,9 @@ view Page() {
       >
         view label(tab) { {tab.label} }
       </tabs.Tabs>
+      <button class="ghost" on.click={sheets.print_statement()}>
+        <Icon name={icons.printer}/>"Print"
+      </button>
       <button class="primary" on.click={editors.open(:outage(new_id()))}>
         <Icon name={icons.plus}/>"Add outage"
       </button>

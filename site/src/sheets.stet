@@ -8,3 +8,11 @@ pub table Sheet | label: Str {
 pub var shown = Sheet.statement
 
 pub fn show(sheet: Sheet) { @shown = sheet }
+
+pub action print_statement() {
+  skip if running
+
+  @shown = :statement
+  await next_draw()
+  Window.print()
+}

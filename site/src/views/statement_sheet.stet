@@ -2,6 +2,7 @@ import ../rules/statements { Statement }
 import ../sheets
 import ./credits_due { CreditsDue }
 import ./itemized { Itemized }
+import ./method { Method }
 import ./overview { Overview }
 
 pub view StatementSheet(statement: Statement) {
@@ -16,6 +17,7 @@ pub view StatementSheet(statement: Statement) {
     for total in statement.regions key total.region.id {
       <Itemized statement={statement} total={total}/>
     }
+    <Method terms={statement.terms}/>
   </div>
 }
 

@@ -8,7 +8,7 @@ import ../store
 import ../words
 
 pub view TopBar() {
-  <header class="top-bar">
+  <header class="top-bar screen-only">
     <p class="name"><img src="/icon.svg" alt="" width="26" height="26"/>"Downtime Added Up"</p>
     <MonthPicker/>
     <UndoButtons/>
