@@ -1,9 +1,13 @@
 // What each customer is owed, and how close they came to being owed more.
+import browser
 import fields
-import extra/data_table { Column, column }
+import icons { Icon }
+import extra/data_table { Column, actions_column, column }
+import ../handouts
 import ../rules/statements { Account, Statement }
 import ../rules/uptime { uptime_after }
 import ../words
+import ./letter_dialog { LetterDialog }
 import ./tables { one_page }
 
 // A row of the table. The last one is the total, which has no customer.
@@ -28,19 +32,37 @@ const columns: List<Column> = [
   column("credit", "Credit", sortable: false),
   column("closeness", "Next level", sortable: false),
   column("amount", "Due", sortable: false, numeric: true, cell_class: "due"),
+  actions_column("Letter"),
 ]
+
+// The id of the customer whose letter is open.
+var addressee: Int? = none
 
 pub view CreditsDue(statement: Statement) {
   live table = data_table.table(rows_of(statement), row_key, columns, one_page)
 
+  fn download() {
+    Files.download(File([handouts.credits_csv(statement)], "credits-{statement.month}.csv"))
+  }
+
   <section class="part" id="credits">
     <header>
       <div><p class="eyebrow">"Under each contract"</p><h2>"Credits due"</h2></div>
+      <button class="screen-only" disabled={statement.accounts.is_empty()} on.click={download()}>
+        <Icon name={icons.download}/>"Download as CSV"
+      </button>
     </header>
     if statement.accounts.is_empty() {
       <p class="muted">"Add your customers under Contracts to see what they're owed."</p>
     } else {
       <data_table.Table table={@table} label="Credits due" class="totaled" cell={Cell}/>
+    }
+    if statement.accounts.first_where(it => it.customer.id == @addressee) is some(account) {
+      <LetterDialog
+        customer={account.customer.name}
+        letter={handouts.letter(statement, account)}
+        on.close={@addressee = none}
+      />
     }
   </section>
 }
@@ -52,6 +74,14 @@ view Cell(row: Row, field: Text) {
     _ if row.customer is none => {}
     "uptime" => <div>{row.uptime}<small class="note">{row.region}</small></div>
     "credit" => <div>{row.credit}<small class="note">{row.reason}</small></div>
+    "actions" => <button
+      class="ghost icon screen-only"
+      aria-label="Letter to {row.name}"
+      data-tip="Write to them"
+      on.click={@addressee = row.customer}
+    >
+      <Icon name={icons.mail}/>
+    </button>
     else => <div class="closeness">
       {row.closeness}
       if row.progress is some(percent) {
