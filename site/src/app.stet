@@ -1,5 +1,6 @@
 import icons { Icon }
 import widgets/dialog
+import widgets/shortcuts { Command }
 import widgets/tabs
 import widgets/toasts
 import widgets/tooltips
@@ -12,26 +13,28 @@ import ./views/outage_list { OutageList }
 import ./views/statement_sheet { StatementSheet }
 import ./views/top_bar { TopBar }
 
+type Shortcut = add_outage | undo | redo
+
+const commands: List<Command<Shortcut>> = [
+  Command { id: :add_outage, label: "Add outage", keys: "n" },
+  Command { id: :undo, label: "Undo", keys: "mod+z" },
+  Command { id: :redo, label: "Redo", keys: "mod+shift+z" },
+]
+
+fn run(shortcut: Shortcut) {
+  match shortcut {
+    :add_outage => editors.open(:outage(new_id()))
+    :undo => store.undo()
+    :redo => store.redo()
+  }
+}
+
 view Page() {
-  <div>
+  var listener = shortcuts.Listener()
+
+  <div on.keydown={if @listener.press(event, commands) is some(shortcut) { run(shortcut) }}>
     <TopBar/>
-    <div class="tab-bar screen-only">
-      <tabs.Tabs
-        id="sheets"
-        aria-label="Sheets"
-        items={Sheet.all}
-        selected={sheets.shown}
-        on.select={sheets.show(value)}
-      >
-        view label(tab) { {tab.label} }
-      </tabs.Tabs>
-      <button class="ghost" on.click={sheets.print_statement()}>
-        <Icon name={icons.printer}/>"Print"
-      </button>
-      <button class="primary" on.click={editors.open(:outage(new_id()))}>
-        <Icon name={icons.plus}/>"Add outage"
-      </button>
-    </div>
+    <TabBar/>
     <main>
       <Banners/>
       <tabs.Panel id="sheets">
@@ -46,5 +49,25 @@ view Page() {
     <dialog.ConfirmDialog/>
     <toasts.ToastList/>
     <tooltips.Tooltips/>
+  </div>
+}
+
+view TabBar() {
+  <div class="tab-bar screen-only">
+    <tabs.Tabs
+      id="sheets"
+      aria-label="Sheets"
+      items={Sheet.all}
+      selected={sheets.shown}
+      on.select={sheets.show(value)}
+    >
+      view label(tab) { {tab.label} }
+    </tabs.Tabs>
+    <button class="ghost" on.click={sheets.print_statement()}>
+      <Icon name={icons.printer}/>"Print"
+    </button>
+    <button class="primary" data-tip="Add outage" data-tip-keys="N" on.click={run(:add_outage)}>
+      <Icon name={icons.plus}/>"Add outage"
+    </button>
   </div>
 }

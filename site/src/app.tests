@@ -21,3 +21,17 @@ test "every sheet fits a phone" {
     expect not tab.overflows_horizontally(css("html"))
   }
 }
+
+test "keys undo, redo and add, but not from inside a form" {
+  tab = open_tab("/")
+  tab.click("Outages")
+  tab.click("Remove Retry storm")
+  tab.press("ctrl+z")
+  expect tab.count(css("tbody tr")) == 12
+  tab.press("ctrl+shift+z")
+  tab.press("n")
+  expect tab.is_focused("What happened") and tab.value("What happened") == ""
+  tab.press_in("Europe", "ctrl+z")
+  tab.click("Cancel")
+  expect tab.count(css("tbody tr")) == 11
+}
