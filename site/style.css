@@ -66,7 +66,8 @@ p, figure { margin: 0; }
 .series-5 { --series: light-dark(#1f8aa6, #6ed0e8); }
 
 .note { display: block; color: var(--muted-foreground); font-weight: 400; }
-.totaled tbody tr:last-child > * { border-top: 1px solid var(--foreground); font-weight: 700; }
+.totaled tbody tr:last-child > * { font-weight: 700; }
+.totaled tbody tr:last-child { --row-background: color-mix(in srgb, var(--desk) 65%, var(--paper)); }
 
 dialog.editor { width: min(34rem, 100vw - 1.5rem); }
 dialog.editor h2 { margin-bottom: 1rem; }

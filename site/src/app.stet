@@ -64,10 +64,10 @@ view TabBar() {
       view label(tab) { {tab.label} }
     </tabs.Tabs>
     <button class="ghost" on.click={sheets.print_statement()}>
-      <Icon name={icons.printer}/>"Print"
+      <Icon name={icons.printer}/><span class="caption">"Print"</span>
     </button>
     <button class="primary" data-tip="Add outage" data-tip-keys="N" on.click={run(:add_outage)}>
-      <Icon name={icons.plus}/>"Add outage"
+      <Icon name={icons.plus}/><span class="caption">"Add outage"</span>
     </button>
   </div>
 }

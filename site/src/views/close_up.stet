@@ -11,10 +11,10 @@ table Treatment | label: Str {
   excused       | "Excused"
 }
 
-pub view CloseUp(episode: Episode) {
+pub view CloseUp(episode: Episode, ...figure) {
   whole = episode.span
 
-  <figure class="close-up">
+  <figure class="close-up" ...>
     <figcaption>
       <strong>"Minute by minute, {words.times(whole)}"</strong>
       for treatment in Treatment.all {

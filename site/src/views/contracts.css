@@ -7,6 +7,7 @@
   list-style: none;
 }
 
+.terms { grid-template-columns: repeat(auto-fit, minmax(14rem, 1fr)); }
 .terms dt { color: var(--muted-foreground); font-size: 0.8rem; }
 .terms dd { margin: 0; font: 600 1.8rem var(--serif); }
 

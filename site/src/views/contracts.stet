@@ -49,7 +49,7 @@ view ServiceTerms(terms: Terms) {
       <div><dt>"Currency"</dt><dd>{terms.currency}</dd></div>
     </dl>
     <p class="muted">
-      "All that's on this sheet applies to every month, so print a statement that you want to keep before you change it."
+      "Everything here applies to every month, so print any statement that you want to keep before you make a change."
     </p>
   </section>
 }

@@ -2,7 +2,7 @@ import calls { Edit }
 import editing { Draft }
 import ../rules/books { Customer }
 import ../store
-import ./forms { FormButtons, FormDialog, RegionChoices }
+import ./forms { Field, FormButtons, FormDialog, RegionChoices }
 
 pub view CustomerForm(id: Int, on.close) {
   live saved = store.book.customers.first_where(it => it.id == id)
@@ -24,16 +24,14 @@ pub view CustomerForm(id: Int, on.close) {
     <form id="editor" key={id} edits={edit @draft} on.submit={save(form)}>
       <label>"Name" <input value={edit @draft.name} autofocus/></label>
       <div class="pair">
-        <label>
-          "Plan"
+        <Field label="Plan">
           <select value={edit @draft.plan}>
             for plan in store.book.plans { <option value={plan.id}>{plan.name}</option> }
           </select>
-        </label>
-        <label>
-          "Monthly fee ({store.book.terms.currency})"
+        </Field>
+        <Field label="Monthly fee ({store.book.terms.currency})">
           <input inputmode="decimal" value={edit @draft.fee}/>
-        </label>
+        </Field>
       </div>
       <RegionChoices regions={store.book.regions} chosen={edit @draft.regions}/>
       <p class="muted">"Their credit goes by whichever of these regions had the most downtime."</p>

@@ -43,6 +43,11 @@ pub view FormDialog(title: Str, on.close, children: view()) {
   </dialog.AlertDialog>
 }
 
+// A field in a row. Its message is put after its label, and the wrapper keeps both in one column.
+pub view Field(label: Str, children: view()) {
+  <div><label>{label} children()</label></div>
+}
+
 pub view FormButtons(on.cancel) {
   <footer>
     <button type="button" on.click={on.cancel()}>"Cancel"</button>

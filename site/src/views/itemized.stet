@@ -1,6 +1,7 @@
 // A region's total, line by line.
 import fields
 import extra/data_table { Column, column }
+import ../rules/books { Region }
 import ../rules/episodes { episodes_of }
 import ../rules/ledgers { Item, Ledger }
 import ../rules/outages { NoticeHours }
@@ -27,7 +28,7 @@ pub view Itemized(statement: Statement, total: RegionTotal) {
     if total.ledger.items.is_empty() {
       <p class="muted">"No outages here this month."</p>
     } else {
-      <Lines name={total.region.name} ledger={total.ledger} notice={statement.terms.notice}/>
+      <Lines region={total.region} ledger={total.ledger} notice={statement.terms.notice}/>
     }
   </section>
 }
@@ -57,20 +58,25 @@ const columns: List<Column> = [
   column("counted", "Counted", sortable: false, numeric: true, cell_class: "counted"),
 ]
 
-view Lines(name: Str, ledger: Ledger, notice: NoticeHours) {
+view Lines(region: Region, ledger: Ledger, notice: NoticeHours) {
   live table = data_table.table(lines_of(ledger, notice), line_key, columns, one_page)
   var chosen_outage: Int? = none
   live all_episodes = episodes_of(ledger)
   live drawn = @all_episodes.first_where(it => it.has(@chosen_outage))
     else @all_episodes.max_by(it => it.taken_off())
 
-  <data_table.Table table={@table} label="Downtime in {name}" class="totaled" cards={false}>
+  fn choose(outage: Int?) {
+    @chosen_outage = outage
+    Window.scroll_into_view("close-up-{region.id}")
+  }
+
+  <data_table.Table table={@table} label="Downtime in {region.name}" class="totaled">
     view cell(line, field) {
       if field == "title" and line.outage is not none {
         <button
           class="plain title"
           aria-pressed={@drawn?.has(line.outage) else false}
-          on.click={@chosen_outage = line.outage}
+          on.click={choose(line.outage)}
         >
           {line.title}
         </button>
@@ -80,7 +86,7 @@ view Lines(name: Str, ledger: Ledger, notice: NoticeHours) {
       }
     }
   </data_table.Table>
-  if @drawn is some(episode) { <CloseUp episode={episode}/> }
+  if @drawn is some(episode) { <CloseUp id="close-up-{region.id}" episode={episode}/> }
   if @all_episodes.size > 1 {
     <small class="note screen-only">"Choose an outage in the table to draw it here."</small>
   }

@@ -7,7 +7,7 @@ import ../rules/spans { Span, span_of }
 import ../rules/units { weigh }
 import ../store
 import ../words
-import ./forms { FormButtons, FormDialog, RegionChoices }
+import ./forms { Field, FormButtons, FormDialog, RegionChoices }
 
 pub view OutageForm(id: Int, on.close) {
   live saved = store.book.outages.first_where(it => it.id == id)
@@ -61,10 +61,10 @@ view SpanFields(from: Str, to: Str, edit span: Draft<Span>) {
   }
 
   <div class="pair">
-    <label>
-      "{from} (UTC)" <input type="datetime-local" value={edit @span.from} on.blur={suggest_end()}/>
-    </label>
-    <label>"{to} (UTC)" <input type="datetime-local" value={edit @span.to}/></label>
+    <Field label="{from} (UTC)">
+      <input type="datetime-local" value={edit @span.from} on.blur={suggest_end()}/>
+    </Field>
+    <Field label="{to} (UTC)"><input type="datetime-local" value={edit @span.to}/></Field>
   </div>
 }
 

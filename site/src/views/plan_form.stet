@@ -3,7 +3,7 @@ import editing { Draft }
 import icons { Icon }
 import ../rules/credits { Level, Plan }
 import ../store
-import ./forms { FormButtons, FormDialog }
+import ./forms { Field, FormButtons, FormDialog }
 
 pub view PlanForm(id: Int, on.close) {
   live saved = store.book.plans.first_where(it => it.id == id)
@@ -40,22 +40,20 @@ pub view PlanForm(id: Int, on.close) {
 
 view LevelFields(number: Int, edit level: Draft<Level>, on.remove) {
   <div class="level">
-    <label>
-      "Uptime below (%)"
+    <Field label="Uptime below (%)">
       <input
         inputmode="decimal"
         aria-label="Uptime below (%), level {number}"
         value={edit @level.below}
       />
-    </label>
-    <label>
-      "Credit (% of fee)"
+    </Field>
+    <Field label="Credit (% of fee)">
       <input
         inputmode="decimal"
         aria-label="Credit (% of fee), level {number}"
         value={edit @level.credit}
       />
-    </label>
+    </Field>
     <button
       type="button"
       class="ghost icon"

@@ -3,7 +3,7 @@ import editing { Draft }
 import form_state
 import ../rules/books { Terms }
 import ../store
-import ./forms { FormButtons, FormDialog }
+import ./forms { Field, FormButtons, FormDialog }
 
 pub view TermsForm(on.close) {
   var draft = Draft.of(store.book.terms)
@@ -17,10 +17,12 @@ pub view TermsForm(on.close) {
     <form id="editor" key="terms" edits={edit @draft} on.submit={save(form)}>
       <label>"Name of the service" <input value={edit @draft.service} autofocus/></label>
       <div class="pair">
-        <label>"Uptime target (%)" <input inputmode="decimal" value={edit @draft.target}/></label>
-        <label>
-          "Notice for maintenance (hours)" <input inputmode="numeric" value={edit @draft.notice}/>
-        </label>
+        <Field label="Uptime target (%)">
+          <input inputmode="decimal" value={edit @draft.target}/>
+        </Field>
+        <Field label="Notice for maintenance (hours)">
+          <input inputmode="numeric" value={edit @draft.notice}/>
+        </Field>
       </div>
       <label>
         "Currency code" <input autocapitalize="characters" value={edit @draft.currency}/>

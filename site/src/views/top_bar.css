@@ -16,5 +16,12 @@
   font: 600 1.2rem var(--serif);
 }
 
+.row { margin-top: 0.75rem; }
 .month { display: flex; align-items: center; }
 .month output { min-width: 8.5rem; font-weight: 600; text-align: center; }
+
+@media (max-width: 38rem) {
+  .top-bar { gap: 0; }
+  .name { font-size: 1.05rem; }
+  .month { flex-basis: 100%; justify-content: space-between; order: 1; }
+}

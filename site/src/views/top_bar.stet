@@ -79,7 +79,7 @@ view RestoreDialog(on.close) {
   <dialog.Dialog class="editor" aria-label="Restore a backup" on.close={on.close()}>
     <h2>"Restore a backup"</h2>
     <uploads.DropZone class="empty" on.files={restore(value)}>
-      <p>"Drop a backup here. It takes the place of all that's on the page."</p>
+      <p>"Drop a backup here. It replaces everything."</p>
       <div class="row">
         <button on.click={on.close()}>"Cancel"</button>
         <uploads.FileButton
