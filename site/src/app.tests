@@ -1,4 +1,5 @@
 import test_tabs { css, open_tab }
+import ./views/steps { fill_outage, totals }
 
 with test_tabs
 
@@ -34,4 +35,51 @@ test "keys undo, redo and add, but not from inside a form" {
   tab.press_in("Europe", "ctrl+z")
   tab.click("Cancel")
   expect tab.count(css("tbody tr")) == 11
+}
+
+test "using exactly the allowance keeps the promise" {
+  tab = open_tab("/")
+  fill_outage(tab, "Blip", "2026-12-30T10:00", "2026-12-30T10:02", "72")
+  tab.click("Europe")
+  tab.click("Save")
+  expect tab.texts(css(".gauge .balance"))[1] == "100% used, 0 min left"
+  expect tab.texts(css(".closeness"))[2] == "Right on the line for 10%"
+  expect tab.is_visible("US East went over the allowance. $5,775.00 is due to 4 customers.")
+}
+
+test "an outage that lasts for years fills the month and no more, even when none is allowed" {
+  tab = open_tab("/")
+  tab.click("Contracts")
+  tab.click("Edit terms")
+  tab.type("Uptime target (%)", "100")
+  tab.click("Save")
+  tab.click("Add region")
+  tab.type("Name", "Brazil")
+  tab.click("Save")
+  fill_outage(tab, "Lights out", "2025-12-03T10:00", "2027-12-03T10:30", "100")
+  for region in ["US East", "Europe", "Asia Pacific", "Brazil"] { tab.click(region) }
+  tab.click("Save")
+  expect totals(tab) == ["44,640 min", "44,640 min", "44,640 min", "44,640 min"]
+  expect tab.texts(css(".gauge .uptime"))[0] == "0.000% uptime"
+  expect tab.is_visible("4 of 4 regions went over the allowance. $19,600.00 is due to 6 customers.")
+  expect tab.texts(css("#region-3 td"))[1] == "3 Dec 2025 10:00 – 3 Dec 2027 10:30"
+  expect tab.texts(css("#region-3 .axis small")) == ["1 Dec 00:00", "1 Jan 00:00"]
+}
+
+test "a double click saves once, and removes once" {
+  tab = open_tab("/")
+  tab.click("Outages")
+  fill_outage(tab, "Blip", "2026-12-30T10:00", "2026-12-30T10:02", "72")
+  tab.click("Europe")
+  tab.double_click("Save")
+  expect tab.count(css("tbody tr")) == 13
+  tab.double_click("Remove Retry storm")
+  expect tab.count(css("tbody tr")) == 12
+}
+
+test "random use breaks nothing" {
+  set_time_limit(120s)
+  tab = open_tab("/")
+  tab.click(each("Statement", "Outages", "Contracts"))
+  tab.run_random_steps(40)
 }

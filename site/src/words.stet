@@ -1,10 +1,11 @@
-// How figures and times are written. Minutes are never rounded, so a printed column adds up.
+// How figures, times and reasons are written.
+// Minutes are never rounded, so a printed column adds up.
 import locale
 import time
 import ./rules/books { Refusal }
 import ./rules/credits { Money }
 import ./rules/outages { NoticeHours, Outage }
-import ./rules/spans { Minute, Month, Span }
+import ./rules/spans { Minute, Month, Span, minutes_a_day }
 import ./rules/statements { Account }
 import ./rules/units { Downtime }
 
@@ -49,12 +50,17 @@ pub fn day(minute: Minute) -> Text {
   "{date.day} {time.month_names[date.month - 1].first_bytes(3)}"
 }
 
-pub fn moment(minute: Minute) -> Text { "{day(minute)} {minute.clock()}" }
+fn moment(minute: Minute) -> Text { "{day(minute)} {minute.clock()}" }
 
 pub fn times(span: Span) -> Text {
   if span.from.date() == span.to.date() { return "{moment(span.from)}–{span.to.clock()}" }
+
+  // Without its years, a span that ends in the wrong one would look short.
+  if span.minutes() > 31 * minutes_a_day { return "{with_year(span.from)} – {with_year(span.to)}" }
   "{moment(span.from)} – {moment(span.to)}"
 }
+
+fn with_year(minute: Minute) -> Text { "{day(minute)} {minute.date().year} {minute.clock()}" }
 
 // The percentage is rounded away from 100, which is kept for using exactly the allowance.
 pub fn balance(used: Downtime, allowed: Downtime) -> Text {

@@ -4,8 +4,9 @@ import time { YearMonth }
 
 pub const minutes_a_day = 1440
 
-// A minute, counted from the start of 1970. The last one ends the year 9999, as the calendar does.
-pub type Minute = distinct Int where 0 <= it < 4_223_371_680
+// A minute, counted from the start of 1970. The calendar ends in 9999, so the last one begins that
+// year.
+pub type Minute = distinct Int where 0 <= it <= 4_222_846_080
 
 // It's written as 2026-12-03T14:02, which is what a browser's date and time field holds.
 pub Minute is Shown {
@@ -13,7 +14,7 @@ pub Minute is Shown {
 }
 
 pub Minute is FromText {
-  misfit = "must be a date and a time, in 1970 or later"
+  misfit = "must be a date and a time, from 1970 to 9998"
 
   fn read(text: Str) -> Minute? {
     moment = try time.parse("{text}:00Z")

@@ -3,6 +3,7 @@ import ./helpers { at, span }
 expect Minute.read("1970-01-02T00:01") == Minute(1441)
 expect Minute.read("0026-12-03T14:02") is none
 expect Minute.read("2026-02-30T10:00") is none
+expect Minute.read("9999-12-03T14:02") is none
 expect Minute.read("") is none
 
 test "a minute reads back from its text" (minute: Minute) {

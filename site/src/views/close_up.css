@@ -30,7 +30,7 @@ small { color: var(--muted-foreground); }
 }
 
 .axis, .sum { grid-column: -2; }
-.axis { position: relative; height: 1.1rem; }
+.axis { position: relative; height: 1.6rem; line-height: 1.1; white-space: pre; }
 .axis small { position: absolute; top: -0.2rem; translate: -50%; }
 .axis small:first-child { translate: 0; }
 .axis small:last-child { translate: -100%; }

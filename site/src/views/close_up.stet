@@ -1,7 +1,7 @@
 // Draws an episode. A block's width is its length and its height is its share, so its area is its
 // downtime.
 import ../rules/episodes { Episode }
-import ../rules/spans { Minute, Span }
+import ../rules/spans { Minute, Span, minutes_a_day }
 import ../rules/units { Share }
 import ../words
 
@@ -43,7 +43,7 @@ pub view CloseUp(episode: Episode, ...figure) {
     </div>
     <div class="axis">
       for minute in ticks(episode) {
-        <small style.left="{across(minute, whole)}%">{minute.clock()}</small>
+        <small style.left="{across(minute, whole)}%">{tick_label(minute, whole)}</small>
       }
     </div>
     <p class="sum">{working(episode)}</p>
@@ -75,6 +75,14 @@ fn ticks(episode: Episode) -> List<Minute> {
   }
 
   chosen + [whole.to]
+}
+
+fn tick_label(minute: Minute, whole: Span) -> Text {
+  if whole.minutes() < minutes_a_day {
+    minute.clock()
+  } else {
+    "{words.day(minute)}\n{minute.clock()}"
+  }
 }
 
 fn working(episode: Episode) -> Text {

@@ -1,4 +1,4 @@
-.month-chart { display: grid; grid-template-rows: 1fr auto; color: var(--muted-foreground); }
+.month-chart { display: grid; grid-template-rows: 1fr auto; max-height: 28rem; color: var(--muted-foreground); }
 figcaption { font-size: 0.8rem; }
 
 .plot { position: relative; min-height: 11rem; margin-block: 0.5rem 1.9rem; border-bottom: 1px solid var(--border); }

@@ -39,6 +39,10 @@ fn verdict(statement: Statement) -> Text {
   if statement.items().is_empty() { return "No outages are recorded for this month." }
   over = statement.regions.filter(it => statement.is_over(it)).map(it => it.region.name)
   if over.is_empty() { return "Every region stayed within the allowance." }
+  if over.size > 3 {
+    return "{over.size} of {statement.regions.size} regions went over the allowance."
+  }
+
   "{locale.list(over)} went over the allowance."
 }
 
