@@ -3,7 +3,7 @@ import time
 import ./books { Book, Customer, Region, Terms }
 import ./credits { Level, Money, Plan, amount_due }
 import ./ledgers { Item, Ledger, minute_by_minute }
-import ./spans { Month, span_of }
+import ./spans { Month, minutes_a_day, span_of }
 import ./units { Downtime, Percent }
 import ./uptime { Days, allowance }
 
@@ -45,6 +45,11 @@ pub fn Statement.new(book: Book) -> Statement {
   claim result.accounts.map(it => it.customer) == book.customers
   claim every account in result.accounts { is_judged_by_worst(account, result.regions) }
 
+  // The allowance and the credits are for a month of this length, under each customer's own plan.
+  claim result.days * minutes_a_day == span_of(book.month).minutes()
+  claim result.allowance == allowance(book.terms.target, result.days)
+  claim every account in result.accounts { is_paid_by_plan(account, book.plans, result.days) }
+
   (terms, month) = (book.terms, book.month)
   days = time.days_in_month(month.year, month.month)
   regions = book.regions.map(region => {
@@ -57,9 +62,7 @@ pub fn Statement.new(book: Book) -> Statement {
 
 fn settle(customer: Customer, book: Book, regions: [RegionTotal], days: Days) -> Account {
   claim identical(result.customer, customer) and is_judged_by_worst(result, regions)
-  claim book.plans.has(result.plan) and result.plan.id == customer.plan
-  claim result.credit == result.plan.credit(result.downtime, days)
-  claim result.amount == amount_due(customer.fee, result.credit)
+  claim is_paid_by_plan(result, book.plans, days)
 
   plan = book.plan_of(customer)
   worst = regions.filter(it => customer.regions.has(it.region.id)).max_by(it => it.ledger.total)
@@ -86,6 +89,13 @@ spec fn is_judged_by_worst(account: Account, regions: [RegionTotal]) -> Bool {
   used = regions.filter(it => account.customer.regions.has(it.region.id))
   used.all(it => it.ledger.total <= account.downtime)
     and used.any(it => it.ledger.total == account.downtime)
+}
+
+spec fn is_paid_by_plan(account: Account, plans: [Plan], days: Days) -> Bool {
+  plans.has(account.plan)
+    and account.plan.id == account.customer.plan
+    and account.credit == account.plan.credit(account.downtime, days)
+    and account.amount == amount_due(account.customer.fee, account.credit)
 }
 
 pub fn Statement.credits_due(self) -> Money { @accounts.sum(account => account.amount) }
