@@ -50,6 +50,7 @@ pub fn Ledger.new(
     total += charge.downtime()
   }
 
+  // Sorting the outages, and leaving out those of other months, changes no minute of this one.
   spec in_region = outages.filter(outage => outage.regions.has(region))
   spec minutes = range_list(Int(period.from), Int(period.to))
   prove every minute in minutes {

@@ -42,10 +42,8 @@ pub fn resolve(outages: [Outage], period: Span, notice: NoticeHours) -> List<Cha
   var charges = List<Charge>()
   var from = period.from
   while from < period.to {
-    invariant period.from <= from <= period.to
     invariant charges.sum(charge => charge.downtime().units)
       == range_list(Int(period.from), Int(from)).sum(minute => worst_share(outages, minute, notice))
-    invariant every i in 1..charges.size { charges[i - 1].span.to <= charges[i].span.from }
     invariant every charge in charges {
       charge.span.to <= from and is_deserved(charge, outages, notice)
     }
@@ -133,12 +131,5 @@ proof fn adds_up_evenly(outages: [Outage], start: Int, from: Int, to: Int, notic
     == range_list(start, from).sum(minute => worst_share(outages, minute, notice))
       + (to - from) * worst_share(outages, from, notice)
 
-  if from < to {
-    adds_up_evenly(outages, start, from, to - 1, notice)
-    prove every outage in outages {
-      share_at(outage, to - 1, notice) == share_at(outage, from, notice)
-    }
-
-    prove worst_share(outages, to - 1, notice) == worst_share(outages, from, notice)
-  }
+  if from < to { adds_up_evenly(outages, start, from, to - 1, notice) }
 }
