@@ -73,6 +73,9 @@ test "a double click saves once, and removes once" {
   tab.click("Europe")
   tab.double_click("Save")
   expect tab.count(css("tbody tr")) == 13
+
+  // Asking for a box moves the test to a browser with layout, where the next row really moves up.
+  _ = tab.bounding_box("Remove Retry storm")
   tab.double_click("Remove Retry storm")
   expect tab.count(css("tbody tr")) == 12
 }

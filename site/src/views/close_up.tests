@@ -19,6 +19,8 @@ test "blocks are placed by their times, and are as tall as their shares" {
   storm = "left: 56.3%; right: 0%; height: 60%;"
   expect tab.attribute(css("#region-1 .result i:last-child"), "style") == storm
   expect tab.attribute(css("#region-1 .lane:nth-of-type(3) .counted"), "style") == storm
+  expect tab.attribute(css("#region-1 .lane:nth-of-type(3) .overlapped"), "style")
+    == "left: 45.3%; right: 0%; height: 60%;"
   expect tab.attribute(css("#region-2 .lane .excused"), "style")
     == "left: 0%; right: 36.8%; height: 100%;"
 }

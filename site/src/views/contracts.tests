@@ -82,7 +82,7 @@ test "a new customer on a new plan is credited by their worst region" {
   tab.type("Credit (% of fee), level 2", "7.5")
   tab.click("Save")
   expect errors(tab) == ["This is required."]
-  tab.click("Remove level 1")
+  tab.double_click("Remove level 1")
   tab.click("Save")
 
   tab.click("Add customer")

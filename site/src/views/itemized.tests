@@ -16,6 +16,7 @@ test "a region's lines add up to its total, across and down" {
     == ["9.0", "14.0", "6.3", "8.4", "5.5", "0.0", "43.2"]
   expect tab.texts(css("#region-2 tbody tr:last-child td"))[0] == "Total minutes"
   expect tab.is_visible("43.2 of 44.64 min allowed")
+  expect tab.texts(css("#region-2 .badge")) == ["96% used, 1.44 min left"]
 }
 
 test "a line explains its maintenance, and how much of it fell in the month" {

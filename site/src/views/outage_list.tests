@@ -39,3 +39,14 @@ test "two tabs keep each other's changes, and neither can undo the other's" {
   expect first.count(css("tbody tr")) == 10 and second.count(css("tbody tr")) == 10
   expect first.is_disabled("Undo the last change") and not first.is_visible("Undo")
 }
+
+test "the offer to undo a removal goes at the next change" {
+  tab = open_tab("/")
+  tab.click("Outages")
+  tab.click("Remove Retry storm")
+  tab.click("Edit Cold caches")
+  tab.type("What happened", "Empty caches")
+  expect tab.is_visible("Undo")
+  tab.click("Save")
+  expect not tab.is_visible("Undo")
+}

@@ -36,6 +36,7 @@ test "the chart climbs to each total, and marks where the allowance ran out" {
 
   // US East has used 38.4 by 09:12 on the 15th, and passes 44.64 in its 18th minute at 35%.
   expect tab.is_visible("Running totals through the month. US East ran out on 15 Dec at 09:29.")
+  expect tab.attribute(css(".ceiling"), "style") == "top: 38.3%;"
   expect tab.attribute(css(".crossing"), "style") == "left: 46.44%; top: 38.3%;"
 
   // Asia Pacific's last outage takes it from 17.4 to 19.65, on a scale of 72.3.

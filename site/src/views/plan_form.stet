@@ -54,6 +54,7 @@ view LevelFields(number: Int, edit level: Draft<Level>, on.remove) {
         value={edit @level.credit}
       />
     </Field>
+    // Levels have no keys, so a double click would also remove the one that moves up.
     <button
       type="button"
       class="ghost icon"

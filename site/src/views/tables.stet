@@ -16,12 +16,11 @@ pub view RowButtons(name: Str, record: Record) {
     >
       <Icon name={icons.pencil}/>
     </button>
-    // A double click's second half would land on the row that has moved up.
     <button
       class="ghost icon"
       aria-label="Remove {name}"
       data-tip="Remove"
-      on.click={if event.click_count <= 1 { editors.remove(record, name) }}
+      on.click={editors.remove(record, name)}
     >
       <Icon name={icons.trash}/>
     </button>
