@@ -42,7 +42,8 @@ These are proved, for every input, in site/src/rules:
 These are only tested:
 
 - Which line each minute goes on, and each line's excused and overlapping minutes. They're compared with a plain minute-by-minute count on generated outages.
-- The distance in minutes to the next level, the sum of the credits, and when an allowance ran out.
+- Where a month begins. Its length is proved.
+- The name of a customer's worst region, their distance in minutes from a level, the sum of the credits, and when an allowance ran out.
 - Reading dates, and all that the page writes and draws, including the letters and the CSV. Page tests read those back, and compare them with figures that were worked out by hand.
 - The forms, saving, undo, backups, two tabs at once, the print styles and fitting a phone.
 
