@@ -38,10 +38,21 @@ pub fn Plan.credit(self, downtime: Downtime, days: Days) -> Percent {
   @level_reached(downtime, days)?.credit else 0
 }
 
-// The first level that would raise the credit if there were more downtime.
+// The first level that would raise the credit if there were more downtime. If several begin at the
+// same uptime, it's the one that would be paid.
 pub fn Plan.next_level(self, downtime: Downtime, days: Days) -> Level? {
+  claim (result is none) == @levels.all(level => level.credit <= @credit(downtime, days))
+  claim if result is some(next) {
+    @levels.has(next) and downtime <= allowance(next.below, days)
+  }
+
+  // The credit that a customer is told comes next is what they'd get just past that allowance.
+  claim if result is some(next) {
+    @credit(allowance(next.below, days) + 0.0001, days) == next.credit
+  }
+
   credit = @credit(downtime, days)
-  @levels.filter(level => level.credit > credit).max_by(level => level.below)
+  @levels.filter(level => level.credit > credit).max_by(level => (level.below, level.credit))
 }
 
 // The credit stays as it is up to the next level's allowance, and rises just past it.

@@ -25,6 +25,14 @@ test "a lower level that pays less is never the next one, and takes nothing away
   expect odd.credit(500, 30) == 20
 }
 
+test "of two levels at the same uptime, the next is the one that would be paid" {
+  (small, large) = (Level { below: 99.9, credit: 10 }, Level { below: 99.9, credit: 25 })
+  (first, second) = each((small, large), (large, small))
+  tied = Plan { ..shuffled, levels: [first, second] }
+  expect tied.next_level(0, 30) == large
+  expect tied.credit(43.2001, 30) == 25
+}
+
 expect Plan { ..shuffled, levels: [] }.credit(5000, 30) == 0
 expect amount_due(1200, 7.5) == 90
 expect amount_due(99.91, 10) == 10
