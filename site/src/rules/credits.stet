@@ -20,9 +20,20 @@ pub fn Level.is_reached(self, downtime: Downtime, days: Days) -> Bool {
   downtime > allowance(@below, days)
 }
 
-// The level that pays the most, of those that have been reached.
+// The level that pays the most, of those that have been reached. If several pay the same, it's the
+// one that was reached first.
 pub fn Plan.level_reached(self, downtime: Downtime, days: Days) -> Level? {
-  @levels.filter(level => level.is_reached(downtime, days)).max_by(level => level.credit)
+  claim (result is none) == @levels.all(level => downtime <= allowance(level.below, days))
+  claim if result is some(paid) { @levels.has(paid) and downtime > allowance(paid.below, days) }
+
+  // The level is what earned the credit: within its allowance, the customer would have had less.
+  claim if result is some(paid) {
+    every level in @levels { level.below <= paid.below or level.credit < paid.credit }
+  }
+
+  @levels
+    .filter(level => level.is_reached(downtime, days))
+    .max_by(level => (level.credit, level.below))
 }
 
 pub fn Plan.credit(self, downtime: Downtime, days: Days) -> Percent {

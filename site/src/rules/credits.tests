@@ -33,6 +33,12 @@ test "of two levels at the same uptime, the next is the one that would be paid" 
   expect tied.credit(43.2001, 30) == 25
 }
 
+test "of two levels that pay the same, the one that was reached first is named" {
+  (early, late) = (Level { below: 99.9, credit: 10 }, Level { below: 99, credit: 10 })
+  (first, second) = each((early, late), (late, early))
+  expect Plan { ..shuffled, levels: [first, second] }.level_reached(500, 30) == early
+}
+
 expect Plan { ..shuffled, levels: [] }.credit(5000, 30) == 0
 expect amount_due(1200, 7.5) == 90
 expect amount_due(99.91, 10) == 10
