@@ -50,6 +50,13 @@ pub fn Statement.new(book: Book) -> Statement {
   claim result.allowance == allowance(book.terms.target, result.days)
   claim every account in result.accounts { is_paid_by_plan(account, book.plans, result.days) }
 
+  // Each customer is told truly how far they are past their level, and short of the next.
+  claim every account in result.accounts {
+    has_true_level(account, result.days) and has_true_next_level(account, result.days)
+  }
+
+  claim result.terms == book.terms and result.month == book.month
+
   (terms, month) = (book.terms, book.month)
   days = time.days_in_month(month.year, month.month)
   regions = book.regions.map(region => {
@@ -63,6 +70,7 @@ pub fn Statement.new(book: Book) -> Statement {
 fn settle(customer: Customer, book: Book, regions: [RegionTotal], days: Days) -> Account {
   claim identical(result.customer, customer) and is_judged_by_worst(result, regions)
   claim is_paid_by_plan(result, book.plans, days)
+  claim has_true_level(result, days) and has_true_next_level(result, days)
 
   plan = book.plan_of(customer)
   worst = regions.filter(it => customer.regions.has(it.region.id)).max_by(it => it.ledger.total)
@@ -88,7 +96,7 @@ fn margin_to(level: Level, downtime: Downtime, days: Days) -> Margin {
 spec fn is_judged_by_worst(account: Account, regions: [RegionTotal]) -> Bool {
   used = regions.filter(it => account.customer.regions.has(it.region.id))
   used.all(it => it.ledger.total <= account.downtime)
-    and used.any(it => it.ledger.total == account.downtime)
+    and used.any(it => it.region == account.worst_region and it.ledger.total == account.downtime)
 }
 
 spec fn is_paid_by_plan(account: Account, plans: [Plan], days: Days) -> Bool {
@@ -98,7 +106,35 @@ spec fn is_paid_by_plan(account: Account, plans: [Plan], days: Days) -> Bool {
     and account.amount == amount_due(account.customer.fee, account.credit)
 }
 
-pub fn Statement.credits_due(self) -> Money { @accounts.sum(account => account.amount) }
+// The level that's named is one of the plan's, pays the credit, and was missed by that distance.
+spec fn has_true_level(account: Account, days: Days) -> Bool {
+  reached = account.reached else return account.credit == 0
+  account.plan.level_reached(account.downtime, days) == reached.level
+    and reached.level.credit == account.credit
+    and reached.distance > 0
+    and account.downtime.units - reached.distance.units
+      == allowance(reached.level.below, days).units
+}
+
+// With `distance` more downtime the plan would pay the same, and just past that it would
+// pay the next level's credit. If there's no next level, none of the plan's pays more.
+spec fn has_true_next_level(account: Account, days: Days) -> Bool {
+  plan = account.plan
+  next = account.next else return plan.levels.all(level => level.credit <= account.credit)
+  line = allowance(next.level.below, days)
+  plan.levels.has(next.level)
+    and next.distance >= 0
+    and account.downtime.units + next.distance.units == line.units
+    and plan.credit(line, days) == account.credit
+    and plan.credit(line + 0.0001, days) == next.level.credit
+    and next.level.credit > account.credit
+}
+
+pub fn Statement.credits_due(self) -> Money {
+  claim result.units == @accounts.sum(account => account.amount.units)
+
+  @accounts.sum(account => account.amount)
+}
 
 pub fn Statement.is_over(self, total: RegionTotal) -> Bool { total.ledger.total > @allowance }
 
