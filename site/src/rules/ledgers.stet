@@ -15,7 +15,7 @@ pub fn Item.excused(self) -> Downtime { weigh(@excused_span?.minutes() else 0, @
 // What's left off this line because those minutes are charged to another outage.
 pub fn Item.overlapped(self) -> Downtime { @reported() - @excused() - @counted }
 
-// The items are in the order that they began, and a charge's position is that of its item.
+// A charge's position is that of its item.
 pub type Ledger {
   pub readonly items: List<Item>,
   pub readonly charges: List<Charge>,
@@ -23,6 +23,8 @@ pub type Ledger {
 }
   // The minutes attributed to outages add up to the region's total.
   claim @items.sum(item => item.counted.units) == @total.units
+  // The lines are in the order that their outages began.
+  claim every i in 1..@items.size { @items[i - 1].outage.span.from <= @items[i].outage.span.from }
 
 pub fn Ledger.new(
   outages: [Outage],
@@ -34,6 +36,17 @@ pub fn Ledger.new(
 
   // However many outages pile up, a region is never down for longer than the period lasts.
   claim 0 <= result.total.units <= period.minutes() * 10_000
+
+  // Each outage in this region and period has one line, and no other outage has any.
+  claim is_permutation(
+    result.items.map(item => item.outage),
+    outages.filter(
+      it => it.regions.has(region) and it.span.from < period.to and period.from < it.span.to
+    ),
+  )
+
+  // A line reports its outage's minutes in the period, and excuses just those that the rule does.
+  claim every item in result.items { has_true_spans(item, period, notice) }
 
   var listed = outages.filter(outage => outage.affects(region, period))
 
@@ -88,6 +101,14 @@ pub spec fn minute_by_minute(
 ) -> Int {
   in_region = outages.filter(outage => outage.regions.has(region))
   range_list(Int(period.from), Int(period.to)).sum(minute => worst_share(in_region, minute, notice))
+}
+
+spec fn has_true_spans(item: Item, period: Span, notice: NoticeHours) -> Bool {
+  every minute: Minute {
+    item.span.has(minute) == (item.outage.span.has(minute) and period.has(minute))
+      and (item.excused_span is some(excused) and excused.has(minute))
+        == (item.span.has(minute) and item.outage.is_excused_at(minute, notice))
+  }
 }
 
 fn uncharged_item(outage: Outage, period: Span, notice: NoticeHours) -> Item {
