@@ -1,6 +1,6 @@
 // A region's itemized total for a period.
 import ./outages { NoticeHours, Outage }
-import ./overlaps { Charge, resolve, worst_share }
+import ./overlaps { Charge, charged_to, own_minutes, resolve, worst_share }
 import ./spans { Minute, Span }
 import ./units { Downtime, RegionId, weigh }
 
@@ -48,6 +48,12 @@ pub fn Ledger.new(
   // A line reports its outage's minutes in the period, and excuses just those that the rule does.
   claim every item in result.items { has_true_spans(item, period, notice) }
 
+  // A line counts the minutes when its outage was the worst. In a tie, the earlier line does.
+  spec lined_up = result.items.map(item => item.outage)
+  claim every position, item in result.items {
+    item.counted.units == own_minutes(lined_up, position, Int(period.from), Int(period.to), notice)
+  }
+
   var listed = outages.filter(outage => outage.affects(region, period))
 
   // A tie goes to the earlier position, so the outage that began first keeps its minutes.
@@ -58,6 +64,9 @@ pub fn Ledger.new(
   var total: Downtime = 0
   for done, charge in charges {
     invariant total.units == charges[..done].sum(it => it.downtime().units)
+    invariant every position, item in items {
+      item.counted.units == charged_to(charges[..done], position)
+    }
 
     items[charge.position].counted += charge.downtime()
     total += charge.downtime()

@@ -27,11 +27,46 @@ pub spec fn share_at(outage: Outage, minute: Int, notice: NoticeHours) -> Int {
   }
 }
 
+// The rule for whose minute it is: it goes to the first of the outages that have the worst share.
+pub spec fn own_share(outages: [Outage], position: Int, minute: Int, notice: NoticeHours) -> Int {
+  require 0 <= position < outages.size
+
+  share = share_at(outages[position], minute, notice)
+  is_beaten = any i, other in outages {
+    share_at(other, minute, notice) > share
+      or (share_at(other, minute, notice) == share and i < position)
+  }
+
+  if is_beaten { 0 } else { share }
+}
+
+pub spec fn own_minutes(
+  outages: [Outage],
+  position: Int,
+  from: Int,
+  to: Int,
+  notice: NoticeHours,
+) -> Int {
+  require 0 <= position < outages.size
+
+  range_list(from, to).sum(minute => own_share(outages, position, minute, notice))
+}
+
+pub spec fn charged_to(charges: [Charge], position: Int) -> Int {
+  charges.sum(charge => if charge.position == position { charge.downtime().units } else { 0 })
+}
+
 pub fn resolve(outages: [Outage], period: Span, notice: NoticeHours) -> List<Charge> {
   // Each minute of the period counts once, at the worst share.
   claim result.sum(charge => charge.downtime().units)
     == range_list(Int(period.from), Int(period.to))
       .sum(minute => worst_share(outages, minute, notice))
+
+  // Each outage is charged for its own minutes.
+  claim every position in 0..outages.size {
+    charged_to(result, position)
+      == own_minutes(outages, position, Int(period.from), Int(period.to), notice)
+  }
 
   // No minute is charged twice.
   claim every i in 1..result.size { result[i - 1].span.to <= result[i].span.from }
@@ -48,12 +83,25 @@ pub fn resolve(outages: [Outage], period: Span, notice: NoticeHours) -> List<Cha
       charge.span.to <= from and is_deserved(charge, outages, notice)
     }
 
+    invariant every position in 0..outages.size {
+      charged_to(charges, position)
+        == own_minutes(outages, position, Int(period.from), Int(from), notice)
+    }
+
     span = Span { from, to: next_change(outages, from, period.to) }
     if worst_at(outages, from, notice) is some(position) {
       charges.push(Charge { span, position, share: outages[position].share })
     }
 
     proof adds_up_evenly(outages, Int(period.from), Int(from), Int(span.to), notice)
+    prove every position in 0..outages.size {
+      own_minutes(outages, position, Int(period.from), Int(span.to), notice)
+        == own_minutes(outages, position, Int(period.from), Int(from), notice)
+          + span.minutes() * own_share(outages, position, Int(from), notice)
+    } by {
+      owns_evenly(outages, position, Int(period.from), Int(from), Int(span.to), notice)
+    }
+
     from = span.to
   }
 
@@ -75,6 +123,11 @@ fn worst_at(outages: [Outage], minute: Minute, notice: NoticeHours) -> Size? {
       and outages[i].counts_at(minute, notice)
       and outages[i].share.units == worst_share(outages, Int(minute), notice)
     none => worst_share(outages, Int(minute), notice) == 0
+  }
+
+  claim every i in 0..outages.size {
+    own_share(outages, i, Int(minute), notice)
+      == if result == i { outages[i].share.units } else { 0 }
   }
 
   var worst: Size? = none
@@ -132,4 +185,24 @@ proof fn adds_up_evenly(outages: [Outage], start: Int, from: Int, to: Int, notic
       + (to - from) * worst_share(outages, from, notice)
 
   if from < to { adds_up_evenly(outages, start, from, to - 1, notice) }
+}
+
+// While nothing changes, every minute goes to the outage that the first did.
+proof fn owns_evenly(
+  outages: [Outage],
+  position: Int,
+  start: Int,
+  from: Int,
+  to: Int,
+  notice: NoticeHours,
+) {
+  require 0 <= position < outages.size
+  require 0 <= start <= from <= to and Minute.of(to) is not none
+  require every outage in outages { is_steady(outage, from, to) }
+  decreases to - from
+  claim own_minutes(outages, position, start, to, notice)
+    == own_minutes(outages, position, start, from, notice)
+      + (to - from) * own_share(outages, position, from, notice)
+
+  if from < to { owns_evenly(outages, position, start, from, to - 1, notice) }
 }
