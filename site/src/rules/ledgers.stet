@@ -13,7 +13,12 @@ pub fn Item.reported(self) -> Downtime { weigh(@span.minutes(), @outage.share) }
 pub fn Item.excused(self) -> Downtime { weigh(@excused_span?.minutes() else 0, @outage.share) }
 
 // What's left off this line because those minutes are charged to another outage.
-pub fn Item.overlapped(self) -> Downtime { @reported() - @excused() - @counted }
+pub fn Item.overlapped(self) -> Downtime {
+  // A line adds up across.
+  claim @counted.units + @excused().units + result.units == @reported().units
+
+  @reported() - @excused() - @counted
+}
 
 // A charge's position is that of its item.
 pub type Ledger {
@@ -23,6 +28,13 @@ pub type Ledger {
 }
   // The minutes attributed to outages add up to the region's total.
   claim @items.sum(item => item.counted.units) == @total.units
+  // No line has a figure below zero, which the page couldn't write. So none counts more than is
+  // left of its outage once that's been excused.
+  claim every item in @items {
+    item.counted >= 0
+      and item.excused() >= 0
+      and item.counted.units + item.excused().units <= item.reported().units
+  }
   // The lines are in the order that their outages began.
   claim every i in 1..@items.size { @items[i - 1].outage.span.from <= @items[i].outage.span.from }
 
@@ -84,6 +96,12 @@ pub fn Ledger.new(
     minute => worst_share(listed, minute, notice),
     minute => worst_share(in_region, minute, notice),
   )
+  prove every position in 0..items.size {
+    items[position].overlapped() >= 0 and items[position].counted >= 0
+  } by {
+    owns_only_what_is_left(listed, position, items[position], period, Int(period.to), notice)
+  }
+
   Ledger { items, charges, total }
 }
 
@@ -124,4 +142,32 @@ fn uncharged_item(outage: Outage, period: Span, notice: NoticeHours) -> Item {
   span = outage.span.shared_with(period) else panic("only the period's outages are listed")
   excused_span = outage.excused_window(notice)?.shared_with(span)
   Item { outage, span, excused_span, counted: 0 }
+}
+
+spec fn minutes_before(span: Span?, end: Int) -> Int {
+  whole = span else return 0
+  max(0, min(end, Int(whole.to)) - Int(whole.from))
+}
+
+// Up to any minute, an outage owns no more than the part of it that isn't excused.
+proof fn owns_only_what_is_left(
+  outages: [Outage],
+  position: Int,
+  item: Item,
+  period: Span,
+  end: Int,
+  notice: NoticeHours,
+) {
+  require 0 <= position < outages.size and identical(outages[position], item.outage)
+  require has_true_spans(item, period, notice)
+  require Int(period.from) <= end <= Int(period.to)
+  decreases end
+  claim 0
+    <= own_minutes(outages, position, Int(period.from), end, notice)
+    <= (minutes_before(item.span, end) - minutes_before(item.excused_span, end))
+      * item.outage.share.units
+
+  if end > Int(period.from) {
+    owns_only_what_is_left(outages, position, item, period, end - 1, notice)
+  }
 }

@@ -41,6 +41,11 @@ pub fn Statement.new(book: Book) -> Statement {
       == minute_by_minute(book.outages, it.region.id, span_of(book.month), book.terms.notice)
   }
 
+  // All that's claimed of a ledger's lines is true of a statement's.
+  claim every it in result.regions {
+    identical(it.ledger, Ledger(book.outages, it.region.id, span_of(book.month), book.terms.notice))
+  }
+
   // Every customer is listed, and judged by the worst of their own regions.
   claim result.accounts.map(it => it.customer) == book.customers
   claim every account in result.accounts { is_judged_by_worst(account, result.regions) }
