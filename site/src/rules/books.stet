@@ -50,6 +50,9 @@ pub fn Book.new(take terms: Terms, month: Month) -> Book {
 }
 
 fn are_known(ids: [RegionId], regions: [Region]) -> Bool {
+  // The book's claims call this too, so they wouldn't notice a slip in it.
+  claim result == every id in ids { regions.map(it => it.id).has(id) }
+
   ids.all(id => regions.any(region => region.id == id))
 }
 
@@ -81,12 +84,37 @@ pub fn Book.months_with_outages(self) -> List<Month> {
 
 // Someone who renames the example's service has made it their own.
 pub fn Book.save_terms(edit self, take terms: Terms) {
+  claim identical(self, Book {
+    ..old self,
+    terms,
+    is_example: old @is_example and terms.service == old @terms.service,
+  })
+
   if terms.service != @terms.service { @is_example = false }
   @terms = terms
 }
 
-// Each of these replaces the record that has the same id, or else adds one.
+// The record replaces the one that has its id, or else goes last. The rest are as they were.
+spec fn is_saved<T: Exact>(record: T, before: [T], after: [T], id_of: fn(T) -> Int) -> Bool {
+  if before.any(it => id_of(it) == id_of(record)) {
+    identical(after, before.map(it => if id_of(it) == id_of(record) { record } else { it }))
+  } else {
+    identical(after, before + [record])
+  }
+}
+
+// Each change claims when it's refused, what it does, and that it touches nothing else.
 pub fn Book.save_region(edit self, take region: Region) {
+  claim succeeds
+    == (old @regions).all(it => it.id == region.id or not is_same_name(it.name, region.name))
+  claim if fails {
+    identical(self, old self)
+  } else {
+    is_saved(region, old @regions, @regions, it => it.id)
+  }
+
+  claim identical(self, Book { ..old self, regions: @regions })
+
   if @regions.any(it => it.id != region.id and is_same_name(it.name, region.name)) {
     fail Refusal.name_taken
   }
@@ -98,6 +126,15 @@ pub fn Book.save_region(edit self, take region: Region) {
 }
 
 pub fn Book.save_outage(edit self, take outage: Outage) {
+  claim succeeds == are_known(outage.regions, @regions)
+  claim if fails {
+    identical(self, old self)
+  } else {
+    is_saved(outage, old @outages, @outages, it => it.id)
+  }
+
+  claim identical(self, Book { ..old self, outages: @outages })
+
   if not are_known(outage.regions, @regions) { fail Refusal.no_such_region }
   match @outages.find_where(it => it.id == outage.id) {
     some(i) => @outages[i] = outage
@@ -106,6 +143,15 @@ pub fn Book.save_outage(edit self, take outage: Outage) {
 }
 
 pub fn Book.save_plan(edit self, take plan: Plan) {
+  claim succeeds == (old @plans).all(it => it.id == plan.id or not is_same_name(it.name, plan.name))
+  claim if fails {
+    identical(self, old self)
+  } else {
+    is_saved(plan, old @plans, @plans, it => it.id)
+  }
+
+  claim identical(self, Book { ..old self, plans: @plans })
+
   if @plans.any(it => it.id != plan.id and is_same_name(it.name, plan.name)) {
     fail Refusal.name_taken
   }
@@ -117,6 +163,20 @@ pub fn Book.save_plan(edit self, take plan: Plan) {
 }
 
 pub fn Book.save_customer(edit self, take customer: Customer) {
+  claim succeeds
+    == (are_known(customer.regions, @regions)
+      and @plans.any(it => it.id == customer.plan)
+      and (old @customers).all(
+        it => it.id == customer.id or not is_same_name(it.name, customer.name)
+      ))
+  claim if fails {
+    identical(self, old self)
+  } else {
+    is_saved(customer, old @customers, @customers, it => it.id)
+  }
+
+  claim identical(self, Book { ..old self, customers: @customers })
+
   if not are_known(customer.regions, @regions) { fail Refusal.no_such_region }
   if not @plans.any(plan => plan.id == customer.plan) { fail Refusal.no_such_plan }
   if @customers.any(it => it.id != customer.id and is_same_name(it.name, customer.name)) {
@@ -130,6 +190,14 @@ pub fn Book.save_customer(edit self, take customer: Customer) {
 }
 
 pub fn Book.remove_region(edit self, id: RegionId) {
+  claim fails
+    == (@outages.any(it => it.regions.has(id)) or @customers.any(it => it.regions.has(id)))
+  claim if fails {
+    identical(self, old self)
+  } else {
+    identical(self, Book { ..old self, regions: (old @regions).filter(it => it.id != id) })
+  }
+
   if @outages.first_where(it => it.regions.has(id)) is some(user) {
     fail Refusal.in_use(user.title)
   }
@@ -138,18 +206,48 @@ pub fn Book.remove_region(edit self, id: RegionId) {
     fail Refusal.in_use(user.name)
   }
 
-  if @regions.find_where(it => it.id == id) is some(i) { _ = @regions.remove(i) }
+  if @regions.find_where(it => it.id == id) is some(i) {
+    proof only_one_has_its_id(@regions, i, it => it.id)
+    _ = @regions.remove(i)
+  }
 }
 
 pub fn Book.remove_outage(edit self, id: Int) {
-  if @outages.find_where(it => it.id == id) is some(i) { _ = @outages.remove(i) }
+  claim identical(self, Book { ..old self, outages: (old @outages).filter(it => it.id != id) })
+
+  if @outages.find_where(it => it.id == id) is some(i) {
+    proof only_one_has_its_id(@outages, i, it => it.id)
+    _ = @outages.remove(i)
+  }
 }
 
 pub fn Book.remove_plan(edit self, id: Int) {
+  claim fails == @customers.any(it => it.plan == id)
+  claim if fails {
+    identical(self, old self)
+  } else {
+    identical(self, Book { ..old self, plans: (old @plans).filter(it => it.id != id) })
+  }
+
   if @customers.first_where(it => it.plan == id) is some(user) { fail Refusal.in_use(user.name) }
-  if @plans.find_where(it => it.id == id) is some(i) { _ = @plans.remove(i) }
+  if @plans.find_where(it => it.id == id) is some(i) {
+    proof only_one_has_its_id(@plans, i, it => it.id)
+    _ = @plans.remove(i)
+  }
 }
 
 pub fn Book.remove_customer(edit self, id: Int) {
-  if @customers.find_where(it => it.id == id) is some(i) { _ = @customers.remove(i) }
+  claim identical(self, Book { ..old self, customers: (old @customers).filter(it => it.id != id) })
+
+  if @customers.find_where(it => it.id == id) is some(i) {
+    proof only_one_has_its_id(@customers, i, it => it.id)
+    _ = @customers.remove(i)
+  }
+}
+
+// No two records share an id, so removing one removes all that have its id.
+proof fn only_one_has_its_id<T: Exact>(records: [T], at: Int, id_of: fn(T) -> Int) {
+  require 0 <= at < records.size
+  require every i, it in records { i == at or id_of(it) != id_of(records[at]) }
+  claim identical(records.without(at), records.filter(it => id_of(it) != id_of(records[at])))
 }
