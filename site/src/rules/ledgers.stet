@@ -28,6 +28,7 @@ pub type Ledger {
 }
   // The minutes attributed to outages add up to the region's total.
   claim @items.sum(item => item.counted.units) == @total.units
+  claim @charges.sum(charge => charge.downtime().units) == @total.units
   // No line has a figure below zero, which the page couldn't write. So none counts more than is
   // left of its outage once that's been excused.
   claim every item in @items {
@@ -107,8 +108,16 @@ pub fn Ledger.new(
 
 // The minute during which the running total went past this limit, if it did.
 pub fn Ledger.minute_past(self, limit: Downtime) -> Minute? {
+  require limit >= 0
+
+  // A region is said to have run out just when its total is over.
+  claim (result is none) == (@total <= limit)
+
   var left = limit
-  for charge in @charges {
+  for done, charge in @charges {
+    invariant left >= 0
+      and left.units == limit.units - @charges[..done].sum(it => it.downtime().units)
+
     if charge.downtime() > left {
       return Minute(Int(charge.span.from) + left.units / charge.share.units)
     }

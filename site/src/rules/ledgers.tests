@@ -64,6 +64,7 @@ fn Sketch.outage(self, id: Int) -> Outage {
 test "every line matches a count that's made minute by minute" (sketches: List<Sketch>) {
   outages = List.filled_by(sketches.size, id => sketches[id].outage(id))
   var expected = List.filled(outages.size, (0, 0, 0))
+  var running_totals = List<Int>()
   for minute in 1020..1150 {
     running =
       outages.filter(it => it.regions.has(1) and Int(it.span.from) <= minute < Int(it.span.to))
@@ -80,6 +81,8 @@ test "every line matches a count that's made minute by minute" (sketches: List<S
         is_charged = true
       }
     }
+
+    running_totals.push(expected.sum(it => it.2))
   }
 
   ledger = Ledger(outages, 1, Span { from: Minute(1020), to: Minute(1150) }, 1)
@@ -91,4 +94,10 @@ test "every line matches a count that's made minute by minute" (sketches: List<S
   expect found == expected
   expect ledger.total.units == expected.sum(it => it.2)
   expect episodes_of(ledger).sum(episode => episode.counted()) == ledger.total
+
+  // Each running total is tried as a limit, and so is the least bit less.
+  for limit in running_totals.flat_map(it => [it, max(it - 1, 0)]) {
+    expect ledger.minute_past(Downtime.units(limit))
+      == running_totals.find_where(it => it > limit).map(i => Minute(1020 + i))
+  }
 }

@@ -54,6 +54,9 @@ pub type Month = YearMonth where 1970 <= it.year < 9999
 pub fn span_of(month: Month) -> Span {
   claim result.minutes() == time.days_in_month(month.year, month.month) * minutes_a_day
 
+  // It begins at midnight on the first.
+  claim result.from.date() == month.first_day() and Int(result.from) % minutes_a_day == 0
+
   from = month.first_day().day_number() * minutes_a_day
   length = time.days_in_month(month.year, month.month) * minutes_a_day
   Span { from: Minute(from), to: Minute(from + length) }
