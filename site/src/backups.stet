@@ -58,7 +58,6 @@ fn replace_book(next: Book, message: Str) -> Bool {
     }
   }
 
-  store.change(book => book = copy next)
-  store.offer_undo(message)
+  store.change_and_offer_undo(message, book => book = copy next)
   true
 }

@@ -56,6 +56,19 @@ test "a backup carries the book to another browser" {
   expect totals(other) == ["60.7 min", "43.2 min", "19.65 min"]
 }
 
+test "restoring what's already there doesn't offer to undo an earlier change" {
+  tab = open_tab("/")
+  fill_outage(tab, "Bad config", "2026-12-30T10:00", "2026-12-30T10:30", "50")
+  tab.click("Europe")
+  tab.click("Save")
+  tab.click("More")
+  tab.click("Download a backup")
+  drop_backup(tab, tab.downloads()[0].body)
+  tab.click("Replace")
+  expect tab.is_visible("Restored the backup.")
+  expect not tab.is_visible("Undo")
+}
+
 test "a file that isn't a backup changes nothing" {
   tab = open_tab("/")
   drop_backup(tab, `{"outages": []}`)

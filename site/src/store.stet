@@ -32,8 +32,15 @@ pub fn change<E>(make_change: pure fn(edit Book) fails E) fails E {
   @history.record(before)
 }
 
+// Saves a change and says so. If it left the book as it was, an offer would undo an earlier one.
+pub fn change_and_offer_undo<E>(message: Str, make_change: pure fn(edit Book) fails E) fails E {
+  before = copy @book
+  change(make_change)
+  if before == @book { toasts.show(message) } else { offer_undo(message) }
+}
+
 // The offer is withdrawn at the next change, so that it can't undo something else.
-pub action offer_undo(message: Text) {
+action offer_undo(message: Text) {
   restart if running
 
   if await toasts.show_with_button(message, "Undo") { undo() }

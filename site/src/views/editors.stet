@@ -33,16 +33,14 @@ pub fn open_terms() { @editing = :terms }
 fn close() { @editing = :nothing }
 
 pub fn remove(record: Record, name: Str) {
-  store.change(book => match record {
+  store.change_and_offer_undo("Removed “{name}”.", book => match record {
     :outage(id) => book.remove_outage(id)
     :region(id) => book.remove_region(id)
     :plan(id) => book.remove_plan(id)
     :customer(id) => book.remove_customer(id)
   }) catch refusal {
-    return toasts.show(words.refusal(refusal), kind: :warning)
+    toasts.show(words.refusal(refusal), kind: :warning)
   }
-
-  store.offer_undo("Removed “{name}”.")
 }
 
 pub view OpenEditor() {
