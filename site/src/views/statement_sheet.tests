@@ -1,7 +1,7 @@
 // The example has 31 days and is in dollars. These tests read every figure that would differ if it
 // weren't, on the page, in a letter and in the file for billing.
-import test_tabs { BrowserTab, css, open_tab }
-import ./steps { fill_outage }
+import test_tabs { css, open_tab }
+import ./steps { billing_rows, fill_outage, letter_to }
 
 with test_tabs
 
@@ -44,18 +44,6 @@ const april = Expected {
   closeness: "1.2 min short of 10%",
   credit: "0.00",
   due: "0.00",
-}
-
-fn letter_to(tab: BrowserTab, customer: Str) -> Text {
-  tab.click("Letter to {customer}")
-  letter = tab.texts(css(".letter"))[0]
-  tab.click("Close")
-  letter
-}
-
-fn billing_rows(tab: BrowserTab) -> List<Text> {
-  tab.click("Download as CSV")
-  tab.downloads()[0].text().lines().map(row => "{row}")
 }
 
 test "uptime, allowances and credits go by the month's own length" {

@@ -16,3 +16,15 @@ pub fn totals(tab: BrowserTab) -> List<Text> {
 }
 
 pub fn errors(tab: BrowserTab) -> List<Text> { tab.texts(css(".field-error, .form-error")) }
+
+pub fn letter_to(tab: BrowserTab, customer: Str) -> Text {
+  tab.click("Letter to {customer}")
+  tab.click("Copy the letter")
+  tab.click("Close")
+  tab.copied() else panic("the letter was just copied")
+}
+
+pub fn billing_rows(tab: BrowserTab) -> List<Text> {
+  tab.click("Download as CSV")
+  tab.downloads()[0].text().lines().map(row => "{row}")
+}
