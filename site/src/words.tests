@@ -35,3 +35,9 @@ test "a ruling gives its reason" {
   expect ruling_for("10 02:00", "10 03:00", "10 02:01")
     == "Not excused: announced after its window opened"
 }
+
+test "maintenance that's announced as its window opens is excused if no notice is due" {
+  work =
+    announced(incident(1, "10 02:00", "10 03:00", 100), span("10 02:00", "10 03:00"), "10 02:00")
+  expect ruling(work, 0) == "Excused: inside its window, with 0 min of notice"
+}

@@ -1,5 +1,5 @@
-// The example has 31 days and is in dollars. These tests read every figure that would differ if it
-// weren't, on the page, in a letter and in the file for billing.
+// The example has 31 days, is in dollars and asks for 72 hours of notice. These tests change each
+// of those, and read what follows from it on the page, in a letter and in the file for billing.
 import test_tabs { css, open_tab }
 import ./steps { billing_rows, fill_outage, letter_to }
 
@@ -58,6 +58,7 @@ test "uptime, allowances and credits go by the month's own length" {
   expect tab.is_visible("42 of {expected.allowance} min allowed")
   expect tab.texts(css(".gauge .uptime"))[1] == "{uptime}% uptime"
   expect tab.texts(css("#credits tr:nth-child(3) td"))[1].starts_with("{uptime}%")
+  expect tab.count(css(".week")) == if expected.days == 28 { 4 } else { 5 }
   expect tab.texts(css(".closeness"))[2] == expected.closeness
   expect tab.texts(css("td.due"))[2] == "${expected.due}"
   expect letter_to(tab, "Maison Verte").contains("had {uptime}% uptime in Europe.")
@@ -98,4 +99,23 @@ test "every sum of money is in the contracts' currency" {
     "2026-12,Sakura Logistics,Enterprise,Asia Pacific,19.6500,99.955,7200.00,0.00,0.00,{code}",
     "2026-12,Tidewater Games,Standard,US East,72.3000,99.838,849.99,10.00,85.00,{code}",
   ]
+}
+
+test "every ruling, and the small print, goes by the contracts' period of notice" {
+  tab = open_tab("/")
+  tab.click("Contracts")
+  tab.click("Edit terms")
+  tab.type("Notice for maintenance (hours)", "20")
+  tab.click("Save")
+
+  ruling = "Excused: inside its window, with 20 h of notice"
+  tab.click("Statement")
+  expect tab.texts(css("#region-1 td .note")) == [ruling]
+  expect tab.has_text(css(".sheet"), "announced at least 20 hours before it opened")
+  expect letter_to(tab, "Kite & Anchor")
+    .contains("Load balancer swap: 0 min, leaving out 20 min of announced maintenance")
+  tab.click("Outages")
+  expect tab.is_visible(ruling)
+  tab.click("Edit Load balancer swap")
+  expect tab.texts(css(".preview strong")) == ["{ruling}."]
 }
