@@ -11,6 +11,7 @@ expect balance(40, 40) == "100% used, 0 min left"
 expect balance(40.01, 40) == "101% used, 0.01 min over"
 expect balance(39.99, 40) == "99% used, 0.01 min left"
 expect balance(3, 0) == "3 min over"
+expect balance(0, 0) == "None allowed, none used"
 expect times(span("03 14:02", "03 14:47")) == "3 Dec 14:02–14:47"
 expect times(span("2026-11-30 23:48", "01 00:09")) == "30 Nov 23:48 – 1 Dec 00:09"
 

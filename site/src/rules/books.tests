@@ -42,6 +42,13 @@ test "a name can't be used twice, however it's spelled" {
   expect book == small_book()
 }
 
+test "each month with outages is listed once, from the earliest" {
+  var book = small_book()
+  book.save_outage(incident(2, "2026-10-03 10:00", "2026-10-03 11:00", 50))
+  book.save_outage(incident(3, "04 10:00", "04 11:00", 50))
+  expect book.months_with_outages().map(it => "{it}") == ["2026-10", "2026-12"]
+}
+
 test "a book reads back from its JSON, unless that breaks a rule" {
   text = json.encode(small_book())
   expect json.try_decode<Book>(text) == small_book()

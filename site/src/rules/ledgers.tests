@@ -37,6 +37,16 @@ test "a limit isn't passed by just reaching it" {
   expect ledger.minute_past(5)?.clock() == "10:10"
 }
 
+test "outages that touch are drawn together, and those a minute apart aren't" {
+  ledger = december([
+    incident(1, "03 10:00", "03 10:20", 50),
+    incident(2, "03 10:20", "03 10:30", 50),
+    incident(3, "03 10:31", "03 10:40", 50),
+  ])
+  expect episodes_of(ledger).map(it => it.span)
+    == [span("03 10:00", "03 10:30"), span("03 10:31", "03 10:40")]
+}
+
 // The generated outages are crowded into a few hours, so that they overlap and tie often.
 type Offset = Int where 0 <= it <= 120
 type Pick = Int where 0 <= it <= 3

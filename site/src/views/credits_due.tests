@@ -20,6 +20,30 @@ test "each customer's distance from the next level is written and drawn" {
   ]
   expect tab.attribute(css("tr:first-child .ladder > div"), "style") == "width: 62%;"
   expect tab.attribute(css("tr:nth-child(5) .ladder > div"), "style") == "width: 88%;"
+  expect tab.count(css("tr:first-child .ladder.close")) == 0
+  expect tab.count(css("tr:nth-child(5) .ladder.close")) == 1
+}
+
+test "a customer who pays nothing reaches their level, but isn't counted as owed" {
+  tab = open_tab("/")
+  tab.click("Contracts")
+  tab.click("Edit Kite & Anchor")
+  tab.type("Monthly fee (USD)", "0")
+  tab.click("Save")
+  tab.click("Statement")
+  expect tab.texts(css("#credits tr:nth-child(2) td"))[2].starts_with("10%")
+  expect tab.is_visible("US East went over the allowance. $5,535.00 is due to 3 customers.")
+}
+
+test "a plan with no levels pays nothing, and says so" {
+  tab = open_tab("/")
+  tab.click("Contracts")
+  tab.click("Edit Standard")
+  for number in [3, 2, 1] { tab.click("Remove level {number}") }
+  tab.click("Save")
+  tab.click("Statement")
+  expect tab.texts(css(".closeness"))[1] == "This plan has no credits"
+  expect tab.texts(css("td.due"))[1] == "$0.00"
 }
 
 test "a customer's letter has their own figures, and can be copied" {

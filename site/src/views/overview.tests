@@ -43,3 +43,13 @@ test "the chart climbs to each total, and marks where the allowance ran out" {
   line = tab.attribute(css(".series-2 polyline"), "points") else ""
   expect line.ends_with(" 69.31,75.9 69.51,72.8 100,72.8")
 }
+
+test "only a region that's over is marked, and the allowance stays in view when none is" {
+  tab = open_tab("/")
+  expect tab.texts(css(".gauge.over strong")) == ["US East"]
+  expect tab.texts(css(".badge.danger")) == ["162% used, 27.66 min over"]
+  tab.click("Previous month")
+  expect tab.count(css(".gauge.over, .badge.danger")) == 0
+  expect tab.attribute(css(".series-2 .fill"), "style") == "width: 27.8%;"
+  expect tab.attribute(css(".series-2 .limit"), "style") == "left: 100%;"
+}
