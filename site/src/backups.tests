@@ -45,6 +45,16 @@ test "work isn't replaced without asking, and then it can be undone" {
   expect totals(tab)[0] == "60.7 min"
 }
 
+test "a change to the contracts alone isn't replaced without asking either" {
+  tab = open_tab("/")
+  tab.click("Contracts")
+  tab.click("Remove Halcyon Bank")
+  tab.click("Start your own")
+  expect tab.is_visible("Replace everything?")
+  tab.click("Cancel")
+  expect tab.count(css("#customers tbody tr")) == 5
+}
+
 test "a backup carries the book to another browser" {
   tab = open_tab("/")
   tab.click("Outages")
