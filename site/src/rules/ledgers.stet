@@ -8,9 +8,20 @@ import ./units { Downtime, RegionId, weigh }
 pub data Item { outage: Outage, span: Span, excused_span: Span?, counted: Downtime }
 
 // What the outage would add if it were simply added to the others.
-pub fn Item.reported(self) -> Downtime { weigh(@span.minutes(), @outage.share) }
+pub fn Item.reported(self) -> Downtime {
+  claim result.units == (Int(@span.to) - Int(@span.from)) * @outage.share.units
 
-pub fn Item.excused(self) -> Downtime { weigh(@excused_span?.minutes() else 0, @outage.share) }
+  weigh(@span.minutes(), @outage.share)
+}
+
+pub fn Item.excused(self) -> Downtime {
+  claim match @excused_span {
+    some(span) => result.units == (Int(span.to) - Int(span.from)) * @outage.share.units
+    none => result == 0
+  }
+
+  weigh(@excused_span?.minutes() else 0, @outage.share)
+}
 
 // What's left off this line because those minutes are charged to another outage.
 pub fn Item.overlapped(self) -> Downtime {
@@ -85,9 +96,10 @@ pub fn Ledger.new(
     total += charge.downtime()
   }
 
-  // Sorting the outages, and leaving out those of other months, changes no minute of this one.
   spec in_region = outages.filter(outage => outage.regions.has(region))
   spec minutes = range_list(Int(period.from), Int(period.to))
+
+  // Sorting the outages, and leaving out those of other months, changes no minute of this one.
   prove every minute in minutes {
     worst_share(listed, minute, notice) == worst_share(in_region, minute, notice)
   }
