@@ -20,7 +20,7 @@ Check these against your contracts.
 - **A window excuses only its own maintenance.** An unrelated incident at the same time still counts, so enter the downtime that maintenance caused as that maintenance.
 - **Notice runs up to the window's opening,** and exactly enough will do. With less, all of the work counts.
 - **A customer with several regions is judged by the worst one,** and credited on their whole fee.
-- **A level is reached when uptime is strictly below it.** Levels don't add up: the largest credit is paid.
+- **A level is reached when uptime is strictly below it.** Levels don't add up: the largest credit is paid. Of two levels at the same uptime, the larger is shown as next. Of two that pay the same, the one that was reached first is named.
 - **In a tie, the outage that began first gets the minute.** The total is the same either way.
 - **All customers share one period of notice,** so a region has one total. The service's target sets the allowance, and each plan's levels set the credits.
 - **Terms have no history.** Changing a fee or a plan changes earlier months' statements too.
@@ -29,23 +29,42 @@ Check these against your contracts.
 
 ## The rules, and how they're checked
 
-These are proved, for every input, in site/src/rules:
+These are proved, for every input, in site/src/rules.
 
+**Downtime**
+
+- A month begins at midnight on its first day, and is as long as the calendar says.
 - Each minute of the month counts once in a region, at the worst failure share of the outages there that aren't excused. So a total is never longer than the month.
 - Maintenance is excused just when it's inside its announced window and had enough notice.
+- Each outage in a region and month has exactly one line, in the order that they began, and no other outage has any.
+- A line reports its outage's minutes in the month, excuses those that the rule excuses, and counts those when it was the worst, with a tie going to the earlier line. The rest is its overlap. None of these figures is below zero.
 - The minutes attributed to a region's outages add up to its total.
-- The allowance is exact, and the uptime figure is below a target just when that target's allowance was exceeded.
-- A statement has every region and every customer. A customer gets the largest credit that their plan gives for their worst region, rounded up by less than a cent, and never more than their fee.
-- More downtime never lowers a credit, and a plan's next level is exactly where the credit would rise.
-- No outage or customer refers to a region or a plan that has gone. Saved data and backups are checked for this each time that they're read.
+- The allowance is exact, and the uptime figure is below a target just when that target's allowance was exceeded. A region is found to have run out just when its total is over the allowance.
+
+**Credits**
+
+- A statement has every region and every customer, and the month and terms that were entered.
+- The region that's named for a customer is one of theirs, and none of theirs had more downtime.
+- A customer gets the largest credit that their plan gives for that region, rounded up by less than a cent, and never more than their fee. The total due is the sum of those credits.
+- The level that they're said to have missed is the one in their plan that earned the credit, and they missed it by the minutes given.
+- More downtime never lowers a credit. With just the minutes that a customer is short of their next level, their plan would pay the same, and just past that it would pay the next level's credit. They have no next level only if none in their plan pays more.
+
+**Records**
+
+- Saving a region, outage, plan or customer replaces the one with its id, or else adds it last. Removing one takes out just that one. Everything else stays as it was, and in the same order. Saving the terms changes no record.
+- A save is refused just when its name is taken, or it refers to a missing region or plan. Outages may share a title. A removal is refused just when the record is in use. A refusal changes nothing.
+- No outage or customer refers to a region or a plan that has gone, and no two records of a kind share an id.
+
+The proofs stop at a statement's figures and at the book in memory. They don't cover what a form passes in, what's stored, or what the page, a letter or the CSV writes out. Nor do they say that a calculation never panics.
+
+Saved data and backups are checked at run time, each time that they're read, for missing regions and plans, repeated ids and values out of range. Forms check their values when they're submitted.
 
 These are only tested:
 
-- Which line each minute goes on, and each line's excused and overlapping minutes. They're compared with a plain minute-by-minute count on generated outages.
-- Where a month begins. Its length is proved.
-- The name of a customer's worst region, their distance in minutes from a level, the sum of the credits, and when an allowance ran out.
-- Reading dates, and all that the page writes and draws, including the letters and the CSV. Page tests read those back, and compare them with figures that were worked out by hand.
-- The forms, saving, undo, backups, two tabs at once, the print styles and fitting a phone.
+- The minute at which an allowance ran out, and which line comes first when two outages began in the same minute. They're compared with a plain minute-by-minute count on generated outages, as are all of a line's figures.
+- Which names count as the same, and the reason that a refusal gives.
+- Reading dates, and all that the page writes and draws, including the overview's sums and warnings, the close-ups, the letters and the CSV. Page tests read those back, and compare them with figures that were worked out by hand, in months of each length, three currencies and two periods of notice.
+- The forms, storage, undo, backups, two tabs at once, the print styles and fitting a phone.
 
 ## Working on it
 
