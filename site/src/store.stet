@@ -2,10 +2,11 @@
 import storage
 import extra/undo { History }
 import widgets/toasts
-import ./rules/books { Book }
+import ./rules/books { Book, Refusal }
 import ./rules/example { example_book }
 import ./rules/spans { Month }
 import ./rules/statements { Statement }
+import ./words
 
 pub var history = History<Book>.new(max_steps: 100)
 
@@ -19,25 +20,38 @@ pub live statement = Statement(@book)
 
 pub fn show_month(month: Month) { @saved.change(book => book.month = month) }
 
-// Saves a change, as one step that can be undone.
-pub fn change<E>(make_change: pure fn(edit Book) fails E) fails E {
-  before = @saved.change(book => {
-    original = copy book
-    make_change(edit book)
-    original
-  })
+// A tab that was asleep may have missed another's changes. It then catches up, and saves nothing.
+fn save(next: Book) fails Refusal {
+  seen = copy @book
+  @saved.change(book => {
+    if book != seen { fail Refusal.out_of_date }
+    book = copy next
+  }) catch refusal {
+    @saved.read_again()
+    fail refusal
+  }
+}
 
-  if before == @book { return }
+// Saves a change, as one step that can be undone. Returns false if it left the book as it was.
+pub fn change(make_change: pure fn(edit Book) fails Refusal) -> ignorable Bool fails Refusal {
+  before = copy @book
+  var after = copy before
+  make_change(edit after)
+  save(after)
+  if after == before { return false }
+
   offer_undo.stop()
   @history.record(before)
+  true
 }
 
-// Saves a change and says so. If it left the book as it was, an offer would undo an earlier one.
-pub fn change_and_offer_undo<E>(message: Str, make_change: pure fn(edit Book) fails E) fails E {
-  before = copy @book
-  change(make_change)
-  if before == @book { toasts.show(message) } else { offer_undo(message) }
+// Saves a change and says so, or why not. If nothing changed, an offer would undo an earlier one.
+pub fn change_and_offer_undo(message: Str, make_change: pure fn(edit Book) fails Refusal) {
+  is_changed = change(make_change) catch refusal { return warn_of(refusal) }
+  if is_changed { offer_undo(message) } else { toasts.show(message) }
 }
+
+fn warn_of(refusal: Refusal) { toasts.show(words.refusal(refusal), kind: :warning) }
 
 // The offer is withdrawn at the next change, so that it can't undo something else.
 action offer_undo(message: Text) {
@@ -48,13 +62,18 @@ action offer_undo(message: Text) {
 
 pub fn undo() {
   var restored = copy @book
-  if @history.undo(edit restored) { @saved.set(restored) }
+  if @history.undo(edit restored) {
+    save(restored) catch refusal { warn_of(refusal) }
+  }
+
   offer_undo.stop()
 }
 
 pub fn redo() {
   var restored = copy @book
-  if @history.redo(edit restored) { @saved.set(restored) }
+  if @history.redo(edit restored) {
+    save(restored) catch refusal { warn_of(refusal) }
+  }
 }
 
 fn forget_history() {

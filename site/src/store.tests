@@ -1,7 +1,8 @@
 // Nothing that has been entered is lost, whatever other tabs or the browser's storage do.
 import json
-import test_tabs { BrowserTab, open_tab }
+import test_tabs { BrowserTab, css, open_tab }
 import ./rules/example { example_book }
+import ./views/steps { errors }
 
 with test_tabs
 
@@ -46,7 +47,8 @@ test "Undo in a tab that was asleep keeps what another tab saved meanwhile" {
   tab.click("Remove Retry storm")
   tab.store(:unsent, "book", stored_book(tab).replace("Cold caches", "Their work"), is_heard: false)
   tab.click("Undo the last change")
-  expect stored_book(tab).contains("Their work")
+  expect stored_book(tab).contains("Their work") and tab.is_visible("Their work")
+  expect tab.is_disabled("Undo the last change") and tab.is_disabled("Redo the change")
 }
 
 test "no change erases work that its tab hasn't seen" {
@@ -67,4 +69,31 @@ test "no change erases work that its tab hasn't seen" {
 
   tab.click(button)
   for (_, now) in edits { expect stored_book(tab).contains(now) }
+}
+
+test "a form in a tab that was asleep catches up, and then saves both tabs' changes" {
+  tab = open_tab("/")
+  button = begin(tab, :customer)
+  tab.store(:unsent, "book", stored_book(tab).replace(":1250.00", ":1300.00"), is_heard: false)
+  tab.click(button)
+  expect errors(tab)
+    .has("Another tab has made changes, which are now shown. Check them, and try again.")
+  expect tab.value("Name") == "Our work" and tab.value("Monthly fee (USD)") == "1300.00"
+
+  // The next press is stopped, to point out the other tab's change.
+  tab.click(button)
+  tab.click(button)
+  expect tab.texts(css("#customers tr:nth-child(3) td"))[..4]
+    == ["Our work", "Standard", "Europe", "$1,300.00"]
+}
+
+test "a tab that couldn't store its work keeps it, and doesn't erase another tab's" {
+  tab = open_tab("/")
+  tab.set_storage_full(true)
+  tab.click(begin(tab, :customer))
+  tab.click("Remove Halcyon Bank")
+  tab.set_storage_full(false)
+  tab.store(:unsent, "book", stored_book(tab).replace("Cold caches", "Their work"))
+  tab.click(each("Undo the last change", "Remove Tidewater Games"))
+  expect stored_book(tab).contains("Their work") and tab.is_visible("Our work")
 }

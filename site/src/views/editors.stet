@@ -1,7 +1,6 @@
 // Opens a record's form, or removes the record. A form adds one if the book has none with its id.
 import widgets/toasts
 import ../store
-import ../words
 import ./customer_form { CustomerForm }
 import ./outage_form { OutageForm }
 import ./plan_form { PlanForm }
@@ -38,9 +37,7 @@ pub fn remove(record: Record, name: Str) {
     :region(id) => book.remove_region(id)
     :plan(id) => book.remove_plan(id)
     :customer(id) => book.remove_customer(id)
-  }) catch refusal {
-    toasts.show(words.refusal(refusal), kind: :warning)
-  }
+  })
 }
 
 pub view OpenEditor() {

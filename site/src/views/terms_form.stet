@@ -9,7 +9,7 @@ pub view TermsForm(on.close) {
   var draft = Draft.of(store.book.terms)
 
   fn save(change: Edit<Terms>) {
-    store.change(book => book.save_terms(form_state.typed(change)))
+    forms.submit(book => book.save_terms(form_state.typed(change)))
     on.close()
   }
 
