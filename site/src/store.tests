@@ -97,3 +97,12 @@ test "a tab that couldn't store its work keeps it, and doesn't erase another tab
   tab.click(each("Undo the last change", "Remove Tidewater Games"))
   expect stored_book(tab).contains("Their work") and tab.is_visible("Our work")
 }
+
+test "a removal can still be undone after another tab has looked at another month" {
+  (first, second) = (open_tab("/"), open_tab("/"))
+  button = begin(first, :undoing)
+  second.click("Previous month")
+  expect first.is_enabled(button)
+  first.click(button)
+  expect first.is_visible("Halcyon Bank")
+}
