@@ -106,3 +106,39 @@ test "a removal can still be undone after another tab has looked at another mont
   first.click(button)
   expect first.is_visible("Halcyon Bank")
 }
+
+// Each way to use the page without changing the book.
+table Look | buttons: List<Text> {
+  back     | ["Previous month"]
+  forward  | ["Next month"]
+  sorting  | ["Contracts", "Monthly fee"]
+  letter   | ["Statement", "Letter to Halcyon Bank", "Close"]
+  form     | ["Add outage", "Cancel"]
+  printout | ["Print"]
+  backup   | ["More", "Download a backup"]
+}
+
+type Looks = List<Look> where it.size <= 4
+
+test "looking around changes nothing that's stored, and nothing in another tab" (looks: Looks) {
+  (first, second) = (open_tab("/"), open_tab("/"))
+  first.click(begin(first, :removal))
+  if each(false, true) { first.store(:unsent, "book", "unreadable") }
+  (stored, screen) = (stored_book(first), first.screen())
+  for look in looks {
+    for button in look.buttons { second.click(button) }
+    expect stored_book(first) == stored and first.screen() == screen
+  }
+}
+
+test "each tab stays on its own month when another makes a change, and after a reload" {
+  (first, second) = (open_tab("/"), open_tab("/"))
+  second.click("Next month")
+  second.click(begin(second, :customer))
+  expect first.is_visible("Letter to Our work")
+  for tab in [first, second] { tab.reload() }
+  expect first.texts(css("h1")) == ["December 2026"] and second.texts(css("h1")) == ["January 2027"]
+
+  // A new tab opens where the last change was made.
+  expect open_tab("/").texts(css("h1")) == ["January 2027"]
+}
