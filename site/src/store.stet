@@ -14,15 +14,21 @@ pub var history = History<Book>.new(max_steps: 100)
 live saved =
   storage.slot("book", example_book(), area: :unsent, on.outside_change: forget_history())
 
-pub live book = @saved.value
+// Each tab has its own, so that a look at another month isn't a change to the book.
+live shown_month = storage.slot("month", @saved.value.month, area: :session, shows_notice: false)
+
+pub live book = @saved.value.opened_at(@shown_month.value)
 pub live is_unreadable = @saved.is_unreadable
 pub live statement = Statement(@book)
 
-pub fn show_month(month: Month) { @saved.change(book => book.month = month) }
+pub fn show_month(month: Month) { @shown_month.set(month) }
+
+// A tab opens where the last change was made, but doesn't follow other tabs' later ones.
+task hold_first_month { show_month(@book.month) }
 
 // A tab that was asleep may have missed another's changes. It then catches up, and saves nothing.
 fn save(next: Book) fails Refusal {
-  seen = copy @book
+  seen = copy @saved.value
   @saved.change(book => {
     if book != seen { fail Refusal.out_of_date }
     book = copy next
@@ -30,6 +36,8 @@ fn save(next: Book) fails Refusal {
     @saved.read_again()
     fail refusal
   }
+
+  show_month(next.month)
 }
 
 // Saves a change, as one step that can be undone. Returns false if it left the book as it was.

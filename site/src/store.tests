@@ -118,14 +118,12 @@ table Look | buttons: List<Text> {
   backup   | ["More", "Download a backup"]
 }
 
-type Looks = List<Look> where it.size <= 4
-
-test "looking around changes nothing that's stored, and nothing in another tab" (looks: Looks) {
+test "looking around changes nothing that's stored, and nothing in another tab" {
   (first, second) = (open_tab("/"), open_tab("/"))
   first.click(begin(first, :removal))
   if each(false, true) { first.store(:unsent, "book", "unreadable") }
   (stored, screen) = (stored_book(first), first.screen())
-  for look in looks {
+  for look in Look.all {
     for button in look.buttons { second.click(button) }
     expect stored_book(first) == stored and first.screen() == screen
   }

@@ -23,7 +23,7 @@ pub type Refusal = name_taken | no_such_region | no_such_plan | in_use(by: Text)
 // A saved book or a backup that breaks one of these claims can't be read.
 pub type Book {
   pub readonly terms: Terms,
-  // The month that's on show. It's kept here so that Undo goes back to where the change was made.
+  // The month that it's open at. It's kept here so that Undo goes back to where a change was made.
   pub month: Month,
   pub readonly is_example: Bool = false,
   pub readonly regions: List<Region>,
@@ -48,6 +48,8 @@ pub Book is Json
 pub fn Book.new(take terms: Terms, month: Month) -> Book {
   Book { terms, month, regions: [], outages: [], plans: [], customers: [] }
 }
+
+pub fn Book.opened_at(self, month: Month) -> Book { Book { ..self, month } }
 
 fn are_known(ids: [RegionId], regions: [Region]) -> Bool {
   // The book's claims call this too, so they wouldn't notice a slip in it.
