@@ -91,3 +91,13 @@ test "damaged storage is reported" {
   tab.store(:unsent, "book", "nonsense")
   expect tab.has_text(css(".banner"), "can't be read")
 }
+
+test "a book that can't be read can still be downloaded, after the example has been changed" {
+  tab = open_tab("/")
+  tab.store(:unsent, "book", "a year of outages, damaged")
+  tab.click("Contracts")
+  tab.click("Remove Halcyon Bank")
+  tab.click("More")
+  tab.click("Download what couldn't be read")
+  expect tab.downloads()[0].text() == "a year of outages, damaged"
+}
