@@ -23,7 +23,10 @@ fn begin(tab: BrowserTab, kind: Change) -> Str {
     :customer => rename(tab, "Edit Maison Verte", "Name")
     :terms => rename(tab, "Edit terms", "Name of the service")
     :removal => "Remove Maison Verte"
-    :replacement => "Start your own"
+    :replacement => {
+      tab.click("More")
+      "Start afresh"
+    }
     :undoing => {
       tab.click("Remove Halcyon Bank")
       "Undo the last change"
@@ -139,4 +142,21 @@ test "each tab stays on its own month when another makes a change, and after a r
 
   // A new tab opens where the last change was made.
   expect open_tab("/").texts(css("h1")) == ["January 2027"]
+}
+
+test "an unreadable book can be downloaded just as it was, before and after any change" {
+  tab = open_tab("/")
+  whole = stored_book(tab)
+  damaged: Text = each(whole.replace(`"plan":2`, `"plan":9`), whole.replace("]\}", "]"))
+  tab.store(:unsent, "book", damaged)
+  expect download_unreadable(tab) == damaged
+  tab.click(begin(tab, each(Change.all)))
+  tab.reload()
+  expect download_unreadable(tab) == damaged
+}
+
+fn download_unreadable(tab: BrowserTab) -> Text? {
+  tab.click("More")
+  tab.click("Download what couldn't be read")
+  tab.downloads().last()?.text()
 }
