@@ -15,6 +15,11 @@ pub fn download() {
   Files.download(File([json.encode(store.book)], name))
 }
 
+pub fn download_unreadable() {
+  text = store.unreadable_text() else return
+  Files.download(File([text], "downtime-unreadable.json"))
+}
+
 pub action restore(file: File) {
   queue if running
 

@@ -94,6 +94,9 @@ test "damaged storage is reported" {
 
 test "a book that can't be read can still be downloaded, after the example has been changed" {
   tab = open_tab("/")
+  tab.click("More")
+  expect not tab.is_visible("Download what couldn't be read")
+  tab.press("escape")
   tab.store(:unsent, "book", "a year of outages, damaged")
   tab.click("Contracts")
   tab.click("Remove Halcyon Bank")

@@ -14,12 +14,23 @@ pub var history = History<Book>.new(max_steps: 100)
 live saved =
   storage.slot("book", example_book(), area: :unsent, on.outside_change: forget_history())
 
+// A slot copies text that it couldn't read to this key, before it saves over that.
+live set_aside = storage.slot<Text>("book.unread", "", from_text: read_as_is, area: :unsent)
+
 // Each tab has its own, so that a look at another month isn't a change to the book.
 live shown_month = storage.slot("month", @saved.value.month, area: :session, shows_notice: false)
 
 pub live book = @saved.value.opened_at(@shown_month.value)
 pub live is_unreadable = @saved.is_unreadable
+pub live has_unreadable_text = @is_unreadable or @set_aside.found is not none
 pub live statement = Statement(@book)
+
+fn read_as_is(text: Str) -> Text? { text }
+
+// The last saved book that couldn't be read, for someone to mend by hand and restore.
+pub fn unreadable_text() -> Text? {
+  Storage.get(:unsent, if @is_unreadable { "book" } else { "book.unread" })
+}
 
 pub fn show_month(month: Month) { @shown_month.set(month) }
 

@@ -5,7 +5,7 @@ import ../store
 pub view Banners() {
   if store.is_unreadable {
     <p class="banner danger" role="alert">
-      "What this browser had saved can't be read, so the example is shown. If you have a backup, restore it from the menu."
+      "What this browser had saved can't be read, so the example is shown. From the menu, you can download it to mend, or restore a backup."
     </p>
   } else if store.book.is_example {
     <p class="banner">
