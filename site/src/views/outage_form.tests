@@ -102,3 +102,15 @@ test "the start is offered as the end, unless there's one already" {
   tab.focus("Ended (UTC)")
   expect tab.value("Ended (UTC)") == "2026-12-15T09:26"
 }
+
+test "an outage that the browser couldn't store isn't called saved, or lost without asking" {
+  tab = open_tab("/")
+  is_full = each(true, false)
+  tab.set_storage_full(is_full)
+  fill_outage(tab, "Bad config", "2026-12-15T09:26", "2026-12-15T09:46", "50")
+  tab.click("Europe")
+  tab.click("Save")
+  expect tab.is_visible("Saved “Bad config” in December 2026.") == not is_full
+  tab.reload()
+  expect tab.browser_messages().has("Leave site?") == is_full
+}
