@@ -160,3 +160,21 @@ fn download_unreadable(tab: BrowserTab) -> Text? {
   tab.click("Download what couldn't be read")
   tab.downloads().last()?.text()
 }
+
+test "the browser asks before leaving just while some change isn't stored" {
+  tab = open_tab("/")
+  button = begin(tab, each(Change.all))
+  tab.set_storage_full(true)
+  tab.click(button)
+  expect tab.is_visible("Your changes couldn't be saved on this device.")
+
+  // Any later save that works stores the earlier change too.
+  has_room_again = each(false, true)
+  if has_room_again {
+    tab.set_storage_full(false)
+    tab.click(begin(tab, :terms))
+  }
+
+  tab.reload()
+  expect tab.browser_messages().has("Leave site?") == not has_room_again
+}
