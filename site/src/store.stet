@@ -1,4 +1,5 @@
 // The book, which is saved in the browser. Other files change it only through this one.
+import router
 import storage
 import extra/undo { History }
 import widgets/toasts
@@ -23,6 +24,7 @@ live shown_month = storage.slot("month", @saved.value.month, area: :session, sho
 pub live book = @saved.value.opened_at(@shown_month.value)
 pub live is_unreadable = @saved.is_unreadable
 pub live has_unreadable_text = @is_unreadable or @set_aside.found is not none
+pub live is_stored = not @saved.has_failed
 pub live statement = Statement(@book)
 
 fn read_as_is(text: Str) -> Text? { text }
@@ -36,6 +38,12 @@ pub fn show_month(month: Month) { @shown_month.set(month) }
 
 // A tab opens where the last change was made, but doesn't follow other tabs' later ones.
 task hold_first_month { show_month(@book.month) }
+
+task guard_unstored_work {
+  run while not @is_stored
+
+  await router.ask_before_leaving("Your changes haven't been saved. Leave anyway?")
+}
 
 // A tab that was asleep may have missed another's changes. It then catches up, and saves nothing.
 fn save(next: Book) fails Refusal {

@@ -91,5 +91,7 @@ fn save(change: Edit<Outage?>) {
     }
   })
 
-  toasts.show("Saved “{outage.title}” in {words.month(store.book.month)}.")
+  if store.is_stored {
+    toasts.show("Saved “{outage.title}” in {words.month(store.book.month)}.")
+  }
 }
