@@ -2,6 +2,7 @@
 import calls
 import editing { Draft }
 import form_state
+import router
 import widgets/dialog
 import ../rules/books { Book, Refusal, Region }
 import ../rules/units { Regions }
@@ -18,8 +19,15 @@ pub fn submit(make_change: pure fn(edit Book) fails Refusal) {
   store.change(make_change) catch refusal { fail calls.invalid(words.refusal(refusal)) }
 }
 
-// A dialog round a form whose id is "editor". A stray click or Escape doesn't lose what's typed.
+// A dialog round a form whose id is "editor". A stray click, Escape or reload asks before it loses
+// what's typed.
 pub view FormDialog(title: Str, on.close, children: view()) {
+  task guard_entries {
+    run while form_state.is_dirty("editor")
+
+    await router.ask_before_leaving("Discard what you've entered?")
+  }
+
   action ask_and_close() {
     skip if running
 
