@@ -114,3 +114,13 @@ test "an outage that the browser couldn't store isn't called saved, or lost with
   tab.reload()
   expect tab.browser_messages().has("Leave site?") == is_full
 }
+
+test "an outage's form keeps its times and share when another tab removes the outage" {
+  (first, second) = (open_tab("/"), open_tab("/"))
+  for tab in [first, second] { tab.click("Outages") }
+  first.click("Edit Retry storm")
+  first.type("What happened", "Storm")
+  second.click("Remove Retry storm")
+  expect first.value("Requests that failed (%)") == "60.00"
+  expect first.value("Started (UTC)") == "2026-12-03T14:31"
+}
