@@ -109,7 +109,7 @@ pub fn closeness(account: Account) -> Text {
 pub fn refusal(reason: Refusal) -> Text {
   match reason {
     :name_taken => "That name is already taken."
-    :no_such_region => "One of those regions has been removed. Cancel, and choose again."
+    :no_such_region => "One of those regions has been removed. Uncheck it, and save again."
     :no_such_plan => "That plan has been removed."
     :in_use(user) => "It can't be removed while “{user}” uses it."
     :out_of_date => "Another tab has made changes, which are now shown. Check them, and try again."

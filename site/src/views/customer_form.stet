@@ -6,7 +6,8 @@ import ./forms { Field, FormButtons, FormDialog, RegionChoices }
 
 pub view CustomerForm(id: Int, on.close) {
   live saved = store.book.customers.first_where(it => it.id == id)
-  var draft = Draft.of(@saved).preset((edit new) => if @saved is none {
+  var original = @saved  // The form falls back on this if another tab removes the customer.
+  var draft = Draft.of(@saved else @original).preset((edit new) => if @original is none {
     new.id.set(id)
     if store.book.plans.first() is some(plan) { new.plan.set(plan.id) }
     if store.book.regions is [only] { new.regions.set([only.id]) }

@@ -69,5 +69,10 @@ pub view RegionChoices(regions: [Region], edit chosen: Draft<Regions>) {
     for region in regions {
       <label><input type="checkbox" value={region.id} checked={edit @chosen}/>{region.name}</label>
     }
+    // Without a box, a region that another tab has removed would stay chosen for good.
+    for id in @chosen.value() else [] {
+      if regions.any(region => region.id == id) { continue }
+      <label><input type="checkbox" value={id} checked={edit @chosen}/>"A removed region"</label>
+    }
   </fieldset>
 }

@@ -11,7 +11,8 @@ import ./forms { Field, FormButtons, FormDialog, RegionChoices }
 
 pub view OutageForm(id: Int, on.close) {
   live saved = store.book.outages.first_where(it => it.id == id)
-  var draft = Draft.of(@saved).preset((edit new) => if @saved is none {
+  var original = @saved  // The form falls back on this if another tab removes the outage.
+  var draft = Draft.of(@saved else @original).preset((edit new) => if @original is none {
     new.id.set(id)
     new.share.set(100)
     if store.book.regions is [only] { new.regions.set([only.id]) }

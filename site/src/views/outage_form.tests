@@ -123,4 +123,9 @@ test "an outage's form keeps its times and share when another tab removes the ou
   second.click("Remove Retry storm")
   expect first.value("Requests that failed (%)") == "60.00"
   expect first.value("Started (UTC)") == "2026-12-03T14:31"
+
+  // Saving puts it back.
+  expect first.is_visible("New outage")
+  first.click("Save")
+  expect totals(second)[0] == "72.3 min" and second.is_visible("Storm")
 }

@@ -7,7 +7,8 @@ import ./forms { Field, FormButtons, FormDialog }
 
 pub view PlanForm(id: Int, on.close) {
   live saved = store.book.plans.first_where(it => it.id == id)
-  var draft = Draft.of(@saved).preset((edit new) => if @saved is none {
+  var original = @saved  // The form falls back on this if another tab removes the plan.
+  var draft = Draft.of(@saved else @original).preset((edit new) => if @original is none {
     new.id.set(id)
     new.levels.add().below.set(store.book.terms.target)
   })

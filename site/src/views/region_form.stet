@@ -6,7 +6,8 @@ import ./forms { FormButtons, FormDialog }
 
 pub view RegionForm(id: Int, on.close) {
   live saved = store.book.regions.first_where(it => it.id == id)
-  var draft = Draft.of(@saved).preset((edit new) => new.id.set(id))
+  var original = @saved  // The form falls back on this if another tab removes the region.
+  var draft = Draft.of(@saved else @original).preset((edit new) => new.id.set(id))
 
   fn save(change: Edit<Region?>) {
     forms.submit(book => book.save_region(forms.entered(change)))
