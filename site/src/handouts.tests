@@ -61,3 +61,14 @@ test "an odd name can't shift a column or run as a formula, and a huge fee keeps
   expect billing_rows(tab)[1]
     == `"2026-12","'=Big, ""Bank""","Enterprise","US East","72.3000","99.838","999999999999.93","25.00","249999999999.99","USD"`
 }
+
+test "the CSV says that it's UTF-8, so that Excel doesn't garble an accented name" {
+  tab = open_tab("/")
+  tab.click("Contracts")
+  tab.click("Edit Halcyon Bank")
+  tab.type("Name", "Crédit Côtier")
+  tab.click("Save")
+  tab.click("Statement")
+  expect billing_rows(tab)[1].contains("Crédit Côtier")
+  expect tab.downloads()[0].body[..3] == [0xEF, 0xBB, 0xBF]
+}
