@@ -70,5 +70,6 @@ pub fn credits_csv(statement: Statement) -> Text {
     ])
   }
 
-  out.take_text()
+  // Without this byte-order mark, Excel garbles names that aren't ASCII.
+  "\u{feff}{out.take_text()}"
 }

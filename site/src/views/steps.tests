@@ -26,5 +26,7 @@ pub fn letter_to(tab: BrowserTab, customer: Str) -> Text {
 
 pub fn billing_rows(tab: BrowserTab) -> List<Text> {
   tab.click("Download as CSV")
-  tab.downloads()[0].text().lines().map(row => "{row}")
+  text = tab.downloads()[0].text()
+  rows = text.strip_prefix("\u{feff}") else panic("the CSV begins with a byte-order mark")
+  rows.lines().map(row => "{row}")
 }
