@@ -61,3 +61,9 @@ test "a book reads back from its JSON, unless that breaks a rule" {
   )
   expect json.try_decode<Book>(text.replace(good, bad)) is none
 }
+
+test "an outage that runs past midnight into a new month lists that month too" {
+  var book = small_book()
+  book.save_outage(incident(2, "31 23:00", "2027-01-01 10:00", 100))
+  expect book.months_with_outages().map(it => "{it}") == ["2026-12", "2027-01"]
+}
