@@ -1,5 +1,6 @@
 import time { YearMonth }
-import ./helpers { incident }
+import ./helpers { at, incident }
+import ./spans { Minute, Span, span_of }
 
 const ada = Customer { id: 1, name: "Ada", plan: 1, fee: 100, regions: [2] }
 
@@ -66,4 +67,27 @@ test "an outage that runs past midnight into a new month lists that month too" {
   var book = small_book()
   book.save_outage(incident(2, "31 23:00", "2027-01-01 10:00", 100))
   expect book.months_with_outages().map(it => "{it}") == ["2026-12", "2027-01"]
+}
+
+// Outages of up to four weeks, which begin and end on a midnight or a minute from one.
+type StartDay = Int where 0 <= it <= 62
+type Length = Int where 1 <= it <= 27
+type Nudge = Int where -1 <= it <= 1
+data Drawn { day: StartDay, days: Length, from: Nudge, to: Nudge }
+
+test "a month is listed just when it has a minute of an outage" (outages: List<Drawn>) {
+  var book = small_book()
+  for id, drawn in outages {
+    midnight = Int(at("2027-01-31 00:00")) + drawn.day * 1440
+    span = Span {
+      from: Minute(midnight + drawn.from),
+      to: Minute(midnight + drawn.days * 1440 + drawn.to),
+    }
+
+    book.save_outage(Outage { id, title: "Drawn", span, regions: [1], share: 100 })
+  }
+
+  months = book.month.through(YearMonth { year: 2027, month: 6 }).filter_map(it => Month.of(it))
+  expect book.months_with_outages()
+    == months.filter(month => book.outages.any(it => it.affects(1, span_of(month))))
 }
