@@ -74,11 +74,12 @@ pub fn Book.plan_of(self, customer: Customer) -> Plan {
   @plans.first_where(plan => plan.id == customer.plan) else panic("a book has its customers' plans")
 }
 
-// The months in which an outage begins, from the earliest.
+// The months in which an outage begins or ends, from the earliest. Those between are left out,
+// since a mistyped year could give thousands.
 pub fn Book.months_with_outages(self) -> List<Month> {
   var months = List<Month>()
-  for outage in @outages.sorted_by(it => it.span.from) {
-    if outage.span.from.month() is some(month) and not months.has(month) { months.push(month) }
+  for minute in @outages.flat_map(it => [it.span.from, it.span.last_minute()]).sorted() {
+    if minute.month() is some(month) and not months.has(month) { months.push(month) }
   }
 
   months

@@ -36,6 +36,8 @@ pub Span is Json
 
 pub fn Span.minutes(self) -> Int { Int(@to) - Int(@from) }
 
+pub fn Span.last_minute(self) -> Minute { Minute(Int(@to) - 1) }
+
 pub fn Span.has(self, minute: Minute) -> Bool { @from <= minute < @to }
 
 // The minutes that are in both spans, if there are any.
