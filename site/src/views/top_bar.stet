@@ -64,7 +64,9 @@ view MoreMenu() {
     <menus.MenuItem on.click={backups.download()}>"Download a backup"</menus.MenuItem>
     <menus.MenuItem on.click={@is_restoring = true}>"Restore a backup…"</menus.MenuItem>
     if store.has_unreadable_text {
-      <menus.MenuItem on.click={backups.download_unreadable()}>"Download what couldn't be read"</menus.MenuItem>
+      <menus.MenuItem on.click={backups.download_unreadable()}>
+        "Download what couldn't be read"
+      </menus.MenuItem>
     }
     <hr/>
     <menus.MenuItem on.click={backups.load_example()}>"Load the example"</menus.MenuItem>
