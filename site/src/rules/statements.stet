@@ -5,7 +5,7 @@ import ./credits { Level, Money, Plan, amount_due }
 import ./ledgers { Item, Ledger, minute_by_minute }
 import ./spans { Month, minutes_a_day, span_of }
 import ./units { Downtime, Percent }
-import ./uptime { Days, allowance }
+import ./uptime { Days, allowance, uptime_after }
 
 pub data RegionTotal { region: Region, ledger: Ledger }
 
@@ -54,6 +54,11 @@ pub fn Statement.new(book: Book) -> Statement {
   claim result.days * minutes_a_day == span_of(book.month).minutes()
   claim result.allowance == allowance(book.terms.target, result.days)
   claim every account in result.accounts { is_paid_by_plan(account, book.plans, result.days) }
+
+  // A region is said to have gone over just when its printed uptime is below the target.
+  claim every it in result.regions {
+    result.is_over(it) == (uptime_after(it.ledger.total, result.days) < book.terms.target)
+  }
 
   // Each customer is told truly how far they are past their level, and short of the next.
   claim every account in result.accounts {

@@ -23,6 +23,10 @@ pub fn uptime_after(downtime: Downtime, days: Days) -> Uptime {
   // The printed percentage is under a target just when that target's allowance was exceeded.
   claim every target: Target { (result < target) == (downtime > allowance(target, days)) }
 
+  // It's the part of the month that wasn't downtime, or under a thousandth of a percent less.
+  spec month = days * minutes_a_day * 10_000
+  claim result.units * month <= (month - downtime.units) * 100_000 < (result.units + 1) * month
+
   Uptime.units(100_000 - downtime.units.ceil_div(days * daily_step))
 }
 
