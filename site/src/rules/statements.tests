@@ -1,5 +1,8 @@
 import time { YearMonth }
+import ./credits { Fee }
+import ./episodes { episodes_of }
 import ./example { example_book }
+import ./outages { Outage }
 
 // These figures were worked out by hand.
 test "the example's December" {
@@ -21,4 +24,22 @@ test "an outage across midnight gives its first minutes to November" {
   expect statement.regions.map(it => it.ledger.total) == [0, 0, 12]
   expect statement.accounts[5].worst_region.name == "Asia Pacific"
   expect statement.credits_due() == 0
+}
+
+// The claims say nothing of a calculation that panics.
+test "any outages and contract give a statement, whose close-ups add up to its totals" (
+  terms: Terms,
+  outages: List<Outage>,
+  plan: Plan,
+  fee: Fee,
+) {
+  var book = example_book()
+  book.save_terms(terms)
+  book.save_plan(Plan { ..plan, id: 1, name: "Drawn" })
+  book.save_customer(Customer { ..book.customers[0], plan: 1, fee })
+  for outage in outages { book.save_outage(Outage { ..outage, regions: [1] }) }
+  if outages.first()?.span.from.month() is some(month) { book.month = month }
+  for total in Statement(book).regions {
+    expect episodes_of(total.ledger).sum(it => it.counted()) == total.ledger.total
+  }
 }
