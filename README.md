@@ -2,6 +2,16 @@
 
 A monthly statement that adds overlapping outages into one honest total for each region, and works out the service credits owed. It's a web page with no server, and what you enter stays in your browser. It's written in Stet, whose pages are experimental and have mostly been tried in Chromium.
 
+## Questions for the owner
+
+The brief doesn't settle these, and each can change what a customer is paid. Please answer them before a release.
+
+1. **Should a past month keep its own contracts?** Terms have no history. Removing a customer in January also takes their credit off December's statement, and a new customer is credited for months before they joined. Contracts could have dates, or a month could be closed.
+2. **Should a credit be rounded to the currency's own unit?** Every currency has two places, so 10% of ¥1,255 is ¥125.50, which can't be paid. It could be rounded up to ¥126.
+3. **Should there be a limit on what maintenance excuses?** A window for the whole month, with enough notice, gives 100% uptime. An announcement names no regions, so it excuses every region that the work took down. There could be a monthly cap, and a list of announced regions.
+4. **Should a customer's regions add up?** Twenty minutes in each of two regions, on different days, count as 20 for a customer who uses both. They could count as 40.
+5. **Should a backup that repeats a name be refused?** The forms refuse one, but a backup that was edited by hand can list a customer twice, and both are credited.
+
 ## Using it
 
 The first visit shows a made-up month. Change it, or press **Start your own**.
@@ -11,7 +21,14 @@ The first visit shows a made-up month. Change it, or press **Start your own**.
 3. The **Statement** has each region's itemized total beside the allowance, the credits due, and how close each customer came to the next level. Choose a line to see it drawn minute by minute.
 4. **Print** it, copy a letter for each customer, or download the credits as CSV.
 
-Ctrl+Z undoes a change, until you reload or another tab makes one. The menu downloads and restores a backup.
+Ctrl+Z undoes a change, until you reload or another tab saves. The menu downloads and restores a backup.
+
+- **Each tab shows its own month.** A new one opens where the last change was made. The Outages sheet links to each month in which an outage begins or ends.
+- **A tab that has missed another's changes** catches up, and asks you to try again. Browsers have no lock on this storage, so of two saves within a few milliseconds, one can be lost.
+- **A form keeps its entries** if another tab removes its record, and Save puts the record back.
+- **The browser asks before you leave** a half-filled form, or work that it had no room to store. A phone may not ask.
+- **Saved data that can't be read** can be downloaded from the menu, to mend and restore.
+- **The CSV is UTF-8 with a byte-order mark,** which Excel needs. A billing import has to skip the mark.
 
 ## Where the brief was silent
 
@@ -39,7 +56,8 @@ These are proved, for every input, in site/src/rules.
 - Each outage in a region and month has exactly one line, in the order that they began, and no other outage has any.
 - A line reports its outage's minutes in the month, excuses those that the rule excuses, and counts those when it was the worst, with a tie going to the earlier line. The rest is its overlap. None of these figures is below zero.
 - The minutes attributed to a region's outages add up to its total.
-- The allowance is exact, and the uptime figure is below a target just when that target's allowance was exceeded. A region is found to have run out just when its total is over the allowance.
+- The allowance is exact. The uptime figure is the part of the month that wasn't downtime, rounded down to a thousandth of a percent, and is below a target just when that target's allowance was exceeded.
+- A region is found to have gone over, and to have run out, just when its total is over the allowance.
 
 **Credits**
 
@@ -55,16 +73,16 @@ These are proved, for every input, in site/src/rules.
 - A save is refused just when its name is taken, or it refers to a missing region or plan. Outages may share a title. A removal is refused just when the record is in use. A refusal changes nothing.
 - No outage or customer refers to a region or a plan that has gone, and no two records of a kind share an id.
 
-The proofs stop at a statement's figures and at the book in memory. They don't cover what a form passes in, what's stored, or what the page, a letter or the CSV writes out. Nor do they say that a calculation never panics.
+The proofs stop at a statement's figures and at the book in memory. They don't cover what a form passes in, what's stored, or what the page, a letter or the CSV writes out. Nor do they say that a calculation never panics, which is only tested, on generated outages and contracts.
 
 Saved data and backups are checked at run time, each time that they're read, for missing regions and plans, repeated ids and values out of range. Forms check their values when they're submitted.
 
 These are only tested:
 
 - The minute at which an allowance ran out, and which line comes first when two outages began in the same minute. They're compared with a plain minute-by-minute count on generated outages, as are all of a line's figures.
-- Which names count as the same, and the reason that a refusal gives.
+- Which names count as the same, the reason that a refusal gives, and which months are listed as having outages.
 - Reading dates, and all that the page writes and draws, including the overview's sums and warnings, the close-ups, the letters and the CSV. Page tests read those back, and compare them with figures that were worked out by hand, in months of each length, three currencies and two periods of notice.
-- The forms, storage, undo, backups, two tabs at once, the print styles and fitting a phone.
+- The forms, storage, undo, backups, two tabs at once, the print styles and fitting a phone. Each kind of change is tried with storage that's full, unreadable, or newer than the tab knows.
 
 ## Working on it
 

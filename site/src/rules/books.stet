@@ -18,6 +18,7 @@ pub data Region { key id: RegionId, name: Name }
 
 pub data Customer { key id: Int, name: Name, plan: Int, fee: Fee, regions: Regions }
 
+// Why a change isn't made. Only the store gives `out_of_date`, when another tab got there first.
 pub type Refusal = name_taken | no_such_region | no_such_plan | in_use(by: Text) | out_of_date
 
 // A saved book or a backup that breaks one of these claims can't be read.
