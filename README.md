@@ -2,27 +2,18 @@
 
 A monthly statement that adds overlapping outages into one honest total for each region, and works out the service credits owed. It's a web page with no server, and what you enter stays in your browser. It's written in Stet, whose pages are experimental and have mostly been tried in Chromium.
 
-## Questions for the owner
-
-The brief doesn't settle these, and each can change what a customer is paid. Please answer them before a release.
-
-1. **Should a past month keep its own contracts?** Terms have no history. Removing a customer in January also takes their credit off December's statement, and a new customer is credited for months before they joined. Contracts could have dates, or a month could be closed.
-2. **Should a credit be rounded to the currency's own unit?** Every currency has two places, so 10% of ¥1,255 is ¥125.50, which can't be paid. It could be rounded up to ¥126.
-3. **Should there be a limit on what maintenance excuses?** A window for the whole month, with enough notice, gives 100% uptime. An announcement names no regions, so it excuses every region that the work took down. There could be a monthly cap, and a list of announced regions.
-4. **Should a customer's regions add up?** Twenty minutes in each of two regions, on different days, count as 20 for a customer who uses both. They could count as 40.
-5. **Should a backup that repeats a name be refused?** The forms refuse one, but a backup that was edited by hand can list a customer twice, and both are credited.
-
 ## Using it
 
 The first visit shows a made-up month. Change it, or press **Start your own**.
 
 1. Under **Contracts**, enter the uptime target, the notice that maintenance needs, and your regions, credit plans and customers.
 2. **Add outage** (or N) takes its times in UTC, its regions and the share of requests that failed. For maintenance, also give the announced window and when customers were told.
-3. The **Statement** has each region's itemized total beside the allowance, the credits due, and how close each customer came to the next level. Choose a line to see it drawn minute by minute.
+3. The **Statement** has each region's itemized total beside the allowance, the credits due, and how close each customer came to the next level, as in "16.98 min short of a 50% credit". Choose a line to see it drawn minute by minute.
 4. **Print** it, copy a letter for each customer, or download the credits as CSV.
 
 Ctrl+Z undoes a change, until you reload or another tab saves. The menu downloads and restores a backup.
 
+- **The month's chart names each line at its end,** and the allowance too, in a column where no line goes. Up to twelve regions each have their own color, and their own dashes or thickness for a printout. After that the strokes repeat.
 - **Each tab shows its own month.** A new one opens where the last change was made. The Outages sheet links to each month in which an outage begins or ends.
 - **A tab that has missed another's changes** catches up, and asks you to try again. Browsers have no lock on this storage, so of two saves within a few milliseconds, one can be lost.
 - **A form keeps its entries** if another tab removes its record, and Save puts the record back.
@@ -32,15 +23,16 @@ Ctrl+Z undoes a change, until you reload or another tab saves. The menu download
 
 ## Where the brief was silent
 
-Check these against your contracts.
+The owner has settled these. Check them against your contracts.
 
 - **A window excuses only its own maintenance.** An unrelated incident at the same time still counts, so enter the downtime that maintenance caused as that maintenance.
+- **Maintenance has no cap, and an announcement names no regions.** A window for the whole month, with enough notice, excuses all of that work in every region that it lists. Enter downtime in a region that wasn't warned as an incident.
 - **Notice runs up to the window's opening,** and exactly enough will do. With less, all of the work counts.
-- **A customer with several regions is judged by the worst one,** and credited on their whole fee.
+- **A customer with several regions is judged by the worst one,** and credited on their whole fee. Regions don't add up, so 20 minutes in each of two count as 20.
 - **A level is reached when uptime is strictly below it.** Levels don't add up: the largest credit is paid. Of two levels at the same uptime, the larger is shown as next. Of two that pay the same, the one that was reached first is named.
 - **In a tie, the outage that began first gets the minute.** The total is the same either way.
 - **All customers share one period of notice,** so a region has one total. The service's target sets the allowance, and each plan's levels set the credits.
-- **Terms have no history.** Changing a fee or a plan changes earlier months' statements too.
+- **Terms have no history, for now.** Changing a fee or a plan, or adding or removing a customer, changes earlier months' statements too.
 - **Months are calendar months in UTC,** and an outage that crosses into another is split.
 - **Minutes are never rounded.** Uptime is rounded down, and a credit up to a hundredth, in any currency.
 
