@@ -1,4 +1,5 @@
-import test_tabs { css, open_tab }
+import test_tabs { BrowserTab, css, open_tab }
+import ./steps { billing_rows, change_contract, letter_to }
 
 with test_tabs
 
@@ -82,4 +83,33 @@ test "the file for billing has a row for each customer" {
   rows = file.text().lines()
   expect file.name == "credits-2026-12.csv" and rows.size == 7
   expect rows[6] == "2026-12,Tidewater Games,Standard,US East,72.3000,99.838,849.99,10.00,85.00,USD"
+}
+
+fn credits_in(tab: BrowserTab, currency: Str) -> List<Text> {
+  change_contract(tab, "Edit terms", "Currency code", currency)
+  tab.click("Statement")
+  tab.texts(css("td.due"))
+}
+
+test "each credit in yen is rounded up to a whole one, and the fees are kept as entered" {
+  tab = open_tab("/")
+  change_contract(tab, "Edit Kite & Anchor", "Monthly fee (USD)", "1251")
+  change_contract(tab, "Edit Nordlicht Energie", "Monthly fee (USD)", "9501")
+  expect credits_in(tab, "JPY") == ["¥4,500", "¥126", "¥0", "¥951", "¥0", "¥85", "¥5,662"]
+  expect tab.is_visible("US East went over the allowance. ¥5,662 is due to 4 customers.")
+  expect tab.is_visible("Standard, ¥1,251 a month") and tab.is_visible("Standard, ¥849.99 a month")
+  expect letter_to(tab, "Kite & Anchor").ends_with("10% of your ¥1,251 fee. You are due ¥126.")
+  expect billing_rows(tab)[2].ends_with(",1251.00,10.00,126,JPY")
+
+  figures = ["4,500.00", "125.10", "0.00", "950.10", "0.00", "85.00", "5,660.20"]
+  expect credits_in(tab, "USD") == figures.map(it => "${it}")
+  expect credits_in(tab, "KWD") == figures.map(it => "KWD {it}")
+}
+
+test "a credit in yen is rounded down where rounding up would pass the fee" {
+  tab = open_tab("/")
+  change_contract(tab, "Edit Standard", "Credit (% of fee), level 1", "100")
+  expect credits_in(tab, "JPY") == ["¥4,500", "¥2,400", "¥0", "¥950", "¥0", "¥849", "¥8,699"]
+  expect letter_to(tab, "Tidewater Games").ends_with("100% of your ¥849.99 fee. You are due ¥849.")
+  expect credits_in(tab, "USD")[5] == "$849.99"
 }

@@ -30,3 +30,11 @@ pub fn billing_rows(tab: BrowserTab) -> List<Text> {
   rows = text.strip_prefix("\u{feff}") else panic("the CSV begins with a byte-order mark")
   rows.lines().map(row => "{row}")
 }
+
+// Opens a form on the Contracts sheet, changes one of its fields and saves it.
+pub fn change_contract(tab: BrowserTab, opener: Str, field: Str, text: Str) {
+  tab.click("Contracts")
+  tab.click(opener)
+  tab.type(field, text)
+  tab.click("Save")
+}
