@@ -1,4 +1,9 @@
+import messages
 import test_tabs { BrowserTab, css, open_tab }
+import ../rules/books { Customer, Terms }
+import ../rules/credits { Fee, Level, Money, Plan }
+import ../rules/example { example_book }
+import ../rules/units { Share }
 import ./steps { billing_rows, change_contract, letter_to }
 
 with test_tabs
@@ -112,4 +117,36 @@ test "a credit in yen is rounded down where rounding up would pass the fee" {
   expect credits_in(tab, "JPY") == ["¥4,500", "¥2,400", "¥0", "¥950", "¥0", "¥849", "¥8,699"]
   expect letter_to(tab, "Tidewater Games").ends_with("100% of your ¥849.99 fee. You are due ¥849.")
   expect credits_in(tab, "USD")[5] == "$849.99"
+}
+
+// Leaves out the currency's sign and the commas.
+fn figure_in(text: Str) -> Text { text.bytes.filter(c => c is '0'..='9' | '.').utf8_lossy() }
+
+test "the statement, the letters and the CSV give the same payable credits, which add up" (
+  fees: [Fee; 6],
+  credit: Share,
+) with Intl = messages.English {} {
+  whole = "BIF CLP DJF GNF ISK JPY KMF KRW PYG RWF UGX VND VUV XAF XOF XPF"
+  var book = example_book()
+  for i, fee in fees { book.save_customer(Customer { ..book.customers[i], fee }) }
+  book.save_plan(Plan { ..book.plans[0], levels: [Level { below: 100, credit }] })
+  book.save_plan(Plan { ..book.plans[1], levels: [Level { below: 100, credit: 100 }] })
+
+  for currency in "{whole} USD EUR KWD HUF ZZZ".words() {
+    book.save_terms(Terms { ..book.terms, currency })
+    statement = Statement(book)
+    shown = rows_of(statement).map(row => figure_in(row.amount))
+    billed = handouts.credits_csv(statement).lines()[1..].map(row => "{row.split(',').list()[8]}")
+    promised = statement.accounts.map(account => {
+      figure_in(handouts.letter(statement, account).cut_text("You are due ").1 else "")
+    })
+
+    expect shown.all(
+      it => (it.cut('.').1?.size else 0) == if whole.contains(currency) { 0 } else { 2 }
+    )
+    expect billed == shown[..6] and promised == billed.map(it => "{it}.")
+    amounts = shown.filter_map(it => Money.read(it))
+    expect amounts[..6] == statement.accounts.map(it => it.amount)
+      and amounts[..6].sum() == amounts[6]
+  }
 }

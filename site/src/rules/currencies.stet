@@ -1,0 +1,12 @@
+// The least that can be paid in each currency.
+import ./credits { Money }
+
+const without_hundredths: List<Text> = [
+  "BIF", "CLP", "DJF", "GNF", "ISK", "JPY", "KMF", "KRW", "PYG", "RWF", "UGX", "VND", "VUV", "XAF",
+  "XOF", "XPF",
+]
+
+// Every other code has hundredths here, even one such as KWD that really has thousandths.
+pub fn smallest_unit(currency: Str) -> Money {
+  if without_hundredths.has(currency) { 1 } else { 0.01 }
+}
