@@ -34,7 +34,9 @@ The owner has settled these. Check them against your contracts.
 - **All customers share one period of notice,** so a region has one total. The service's target sets the allowance, and each plan's levels set the credits.
 - **Terms have no history, for now.** Changing a fee or a plan, or adding or removing a customer, changes earlier months' statements too.
 - **Months are calendar months in UTC,** and an outage that crosses into another is split.
-- **Minutes are never rounded.** Uptime is rounded down, and a credit up to a hundredth, in any currency.
+- **Minutes are never rounded,** and uptime is rounded down.
+- **Each credit is rounded up to its currency's unit,** or down if that would be more than the fee. The total is the sum of the rounded credits. The unit is a whole one in BIF, CLP, DJF, GNF, ISK, JPY, KMF, KRW, PYG, RWF, UGX, VND, VUV, XAF, XOF and XPF, whose credits are written without decimals. Every other code keeps hundredths, even one such as KWD that has thousandths.
+- **Fees are kept as entered,** also when the currency changes. In those sixteen currencies, the page and the letters write a whole fee without decimals, and any other with two. The CSV's Fee column always has two.
 
 ## The rules, and how they're checked
 
@@ -55,7 +57,7 @@ These are proved, for every input, in site/src/rules.
 
 - A statement has every region and every customer, and the month and terms that were entered.
 - The region that's named for a customer is one of theirs, and none of theirs had more downtime.
-- A customer gets the largest credit that their plan gives for that region, rounded up by less than a cent, and never more than their fee. The total due is the sum of those credits.
+- A customer gets the largest credit that their plan gives for that region. It's a whole number of the currency's unit, less than one unit from the exact figure, and never more than their fee. It's below the exact figure only where rounding up would pass the fee. The total due is the sum of those credits.
 - The level that they're said to have missed is the one in their plan that earned the credit, and they missed it by the minutes given.
 - More downtime never lowers a credit. With just the minutes that a customer is short of their next level, their plan would pay the same, and just past that it would pay the next level's credit. They have no next level only if none in their plan pays more.
 
@@ -72,8 +74,9 @@ Saved data and backups are checked at run time, each time that they're read, for
 These are only tested:
 
 - The minute at which an allowance ran out, and which line comes first when two outages began in the same minute. They're compared with a plain minute-by-minute count on generated outages, as are all of a line's figures.
+- Which currencies have no hundredths, and that the statement, the letters and the CSV give the same credits and total. That's tried on generated fees, in those sixteen currencies and five others.
 - Which names count as the same, the reason that a refusal gives, and which months are listed as having outages.
-- Reading dates, and all that the page writes and draws, including the overview's sums and warnings, the close-ups, the letters and the CSV. Page tests read those back, and compare them with figures that were worked out by hand, in months of each length, three currencies and two periods of notice.
+- Reading dates, and all that the page writes and draws, including the overview's sums and warnings, the close-ups, the letters and the CSV. Page tests read those back, and compare them with figures that were worked out by hand, in months of each length, several currencies and two periods of notice.
 - The forms, storage, undo, backups, two tabs at once, the print styles and fitting a phone. Each kind of change is tried with storage that's full, unreadable, or newer than the tab knows.
 
 ## Working on it

@@ -65,7 +65,7 @@ pub fn credits_csv(statement: Statement) -> Text {
       "{uptime_after(account.downtime, statement.days)}",
       "{account.customer.fee}",
       "{account.credit}",
-      "{account.amount}",
+      words.plain_money(account.amount, statement.terms.currency),
       statement.terms.currency,
     ])
   }

@@ -4,6 +4,7 @@ import locale
 import time
 import ./rules/books { Refusal }
 import ./rules/credits { Money }
+import ./rules/currencies { has_hundredths }
 import ./rules/outages { NoticeHours, Outage }
 import ./rules/spans { Minute, Month, Span, minutes_a_day }
 import ./rules/statements { Account }
@@ -91,8 +92,19 @@ pub fn ruling(outage: Outage, notice: NoticeHours) -> Text? {
   "Excused: inside its window, with {length(given)} of notice"
 }
 
-// Every currency gets two places, as the sums do, so that a printed column adds up.
-pub fn money(amount: Money, currency: Str) -> Text { locale.money(amount, currency, decimals: 2) }
+// A fee is kept as it was entered, so it may have hundredths in a currency that has none.
+fn needs_decimals(amount: Money, currency: Str) -> Bool {
+  has_hundredths(currency) or amount.units % 100 != 0
+}
+
+pub fn money(amount: Money, currency: Str) -> Text {
+  locale.money(amount, currency, decimals: if needs_decimals(amount, currency) { 2 } else { 0 })
+}
+
+// The same figure with no sign or commas, for a file or a field.
+pub fn plain_money(amount: Money, currency: Str) -> Text {
+  if needs_decimals(amount, currency) { "{amount}" } else { "{amount.to_int(:down)}" }
+}
 
 // How close a customer came to the next level of credit.
 pub fn closeness(account: Account) -> Text {

@@ -1,5 +1,6 @@
 // The service credit that a contract gives for a month's downtime.
 import json { Json }
+import ./currencies { smallest_unit }
 import ./units { Downtime, Name, Percent, Share }
 import ./uptime { Days, Target, allowance }
 
@@ -79,13 +80,26 @@ pub proof fn next_level_is_where_the_credit_rises(
     == (plan.next_level(now, days) is some(next) and more > allowance(next.below, days))
 }
 
-// A part of a cent is rounded up, in the customer's favor.
-pub fn amount_due(fee: Fee, credit: Percent) -> Money {
+// A part of the currency's unit is rounded up, in the customer's favor, unless that passes the fee.
+pub fn amount_due(fee: Fee, credit: Percent, currency: Str) -> Money {
   require 0 <= credit <= 100
-  claim 0 <= result.units * 10_000 - fee.units * credit.units < 10_000
+  claim is_payable(result, fee, credit, currency)
 
   // Nobody is billed for an outage, or paid more than they paid.
   claim 0 <= result <= fee
 
-  Money.units((fee.units * credit.units).ceil_div(10_000))
+  unit = smallest_unit(currency)
+  rounded_up = unit * (fee.units * credit.units).ceil_div(unit.units * 10_000)
+  if rounded_up <= fee { rounded_up } else { rounded_up - unit }
+}
+
+// The amount is a whole number of the currency's unit, within the fee, and less than a unit from
+// the exact figure. It's below that figure only if one more unit would pass the fee.
+pub spec fn is_payable(amount: Money, fee: Fee, credit: Percent, currency: Str) -> Bool {
+  unit = smallest_unit(currency).units
+  excess = amount.units * 10_000 - fee.units * credit.units
+  amount.units % unit == 0
+    and 0 <= amount <= fee
+    and -unit * 10_000 < excess < unit * 10_000
+    and (excess >= 0 or amount.units + unit > fee.units)
 }

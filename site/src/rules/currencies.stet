@@ -7,6 +7,8 @@ const without_hundredths: List<Text> = [
 ]
 
 // Every other code has hundredths here, even one such as KWD that really has thousandths.
+pub fn has_hundredths(currency: Str) -> Bool { not without_hundredths.has(currency) }
+
 pub fn smallest_unit(currency: Str) -> Money {
-  if without_hundredths.has(currency) { 1 } else { 0.01 }
+  if has_hundredths(currency) { 0.01 } else { 1 }
 }

@@ -1,8 +1,7 @@
 // A month's statement: each region's total, and each customer's credit.
 import time
 import ./books { Book, Customer, Region, Terms }
-import ./credits { Level, Money, Plan, amount_due }
-import ./currencies { smallest_unit }
+import ./credits { Level, Money, Plan, amount_due, is_payable }
 import ./ledgers { Item, Ledger, minute_by_minute }
 import ./spans { Month, minutes_a_day, span_of }
 import ./units { Downtime, Percent }
@@ -57,7 +56,9 @@ pub fn Statement.new(book: Book) -> Statement {
   claim every account in result.accounts { is_paid_by_plan(account, book.plans, result.days) }
 
   // Every credit can be paid, and rounding costs nobody a whole unit.
-  claim every account in result.accounts { is_payable(account, book.terms.currency) }
+  claim every account in result.accounts {
+    is_payable(account.amount, account.customer.fee, account.credit, book.terms.currency)
+  }
 
   // A region is said to have gone over just when its printed uptime is below the target.
   claim every it in result.regions {
@@ -84,7 +85,7 @@ pub fn Statement.new(book: Book) -> Statement {
 fn settle(customer: Customer, book: Book, regions: [RegionTotal], days: Days) -> Account {
   claim identical(result.customer, customer) and is_judged_by_worst(result, regions)
   claim is_paid_by_plan(result, book.plans, days)
-  claim is_payable(result, book.terms.currency)
+  claim is_payable(result.amount, customer.fee, result.credit, book.terms.currency)
   claim has_true_level(result, days) and has_true_next_level(result, days)
 
   plan = book.plan_of(customer)
@@ -98,7 +99,7 @@ fn settle(customer: Customer, book: Book, regions: [RegionTotal], days: Days) ->
     worst_region: worst.region,
     downtime,
     credit,
-    amount: amount_due(customer.fee, credit),
+    amount: amount_due(customer.fee, credit, book.terms.currency),
     reached: plan.level_reached(downtime, days).map(level => margin_to(level, downtime, days)),
     next: plan.next_level(downtime, days).map(level => margin_to(level, downtime, days)),
   }
@@ -118,19 +119,6 @@ spec fn is_paid_by_plan(account: Account, plans: [Plan], days: Days) -> Bool {
   plans.has(account.plan)
     and account.plan.id == account.customer.plan
     and account.credit == account.plan.credit(account.downtime, days)
-    and account.amount == amount_due(account.customer.fee, account.credit)
-}
-
-// The amount is a whole number of the currency's unit, within the fee, and less than a unit from
-// the exact figure. It's below that figure only if one more unit would pass the fee.
-spec fn is_payable(account: Account, currency: Str) -> Bool {
-  (amount, fee) = (account.amount.units, account.customer.fee.units)
-  unit = smallest_unit(currency).units
-  excess = amount * 10_000 - fee * account.credit.units
-  amount % unit == 0
-    and 0 <= amount <= fee
-    and -unit * 10_000 < excess < unit * 10_000
-    and (excess >= 0 or amount + unit > fee)
 }
 
 // The level that's named is one of the plan's, pays the credit, and was missed by that distance.

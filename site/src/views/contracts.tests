@@ -1,5 +1,5 @@
 import test_tabs { css, open_tab }
-import ./steps { errors, totals }
+import ./steps { change_contract, errors, totals }
 
 with test_tabs
 
@@ -122,4 +122,23 @@ test "a plan can be removed once its customers have gone" {
   expect tab.texts(css("#plans strong")) == ["Standard"]
   tab.click("Statement")
   expect tab.texts(css("td.due")) == ["$240.00", "$0.00", "$85.00", "$325.00"]
+}
+
+test "a whole fee in yen has no decimals in the list or its form, which doesn't count that as an edit" {
+  (first, second) = (open_tab("/"), open_tab("/"))
+  change_contract(first, "Edit terms", "Currency code", "JPY")
+  expect first.texts(css("#customers tbody tr:first-child td"))[3] == "¥18,000"
+  first.click("Edit Halcyon Bank")
+  expect first.value("Monthly fee (JPY)") == "18000"
+  first.press("escape")
+
+  // Another tab's new fee isn't overwritten. The first press is stopped, to point it out.
+  first.click("Edit Halcyon Bank")
+  first.type("Name", "Halcyon")
+  change_contract(second, "Edit Halcyon Bank", "Monthly fee (JPY)", "19000")
+  expect first.value("Monthly fee (JPY)") == "19000"
+  first.click("Save")
+  first.click("Save")
+  expect second.texts(css("#customers tbody tr:first-child td"))[..4]
+    == ["Halcyon", "Enterprise", "US East, Europe", "¥19,000"]
 }

@@ -116,7 +116,9 @@ test "a credit in yen is rounded down where rounding up would pass the fee" {
   change_contract(tab, "Edit Standard", "Credit (% of fee), level 1", "100")
   expect credits_in(tab, "JPY") == ["¥4,500", "¥2,400", "¥0", "¥950", "¥0", "¥849", "¥8,699"]
   expect letter_to(tab, "Tidewater Games").ends_with("100% of your ¥849.99 fee. You are due ¥849.")
+  expect tab.has_text(css(".sheet"), "A credit is a whole number of JPY, and is rounded down if")
   expect credits_in(tab, "USD")[5] == "$849.99"
+  expect not tab.has_text(css(".sheet"), "A credit is a whole number")
 }
 
 // Leaves out the currency's sign and the commas.

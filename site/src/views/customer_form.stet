@@ -2,12 +2,16 @@ import calls { Edit }
 import editing { Draft }
 import ../rules/books { Customer }
 import ../store
+import ../words
 import ./forms { Field, FormButtons, FormDialog, RegionChoices }
 
 pub view CustomerForm(id: Int, on.close) {
   live saved = store.book.customers.first_where(it => it.id == id)
   var original = @saved  // The form falls back on this if another tab removes the customer.
-  var draft = Draft.of(@saved else @original).preset((edit new) => if @original is none {
+  var draft = Draft.of(@saved else @original).preset((edit new) => if new.fee.value() is some(fee) {
+    // Only what's shown differs, or this would clash with another tab's change to the fee.
+    editing.enter(edit new.fee, "{fee}", shown: words.plain_money(fee, store.book.terms.currency))
+  } else {
     new.id.set(id)
     if store.book.plans.first() is some(plan) { new.plan.set(plan.id) }
     if store.book.regions is [only] { new.regions.set([only.id]) }

@@ -1,4 +1,5 @@
 import ../rules/books { Terms }
+import ../rules/currencies { has_hundredths }
 
 // The statement's small print, so that a reader who has only the paper can check it.
 pub view Method(terms: Terms) {
@@ -16,6 +17,9 @@ pub view Method(terms: Terms) {
       </Rule>
       <Rule name="Credits">
         "A customer gets the largest credit that their worst region reached. Minutes are exact, uptime is rounded down, and money is rounded up."
+        if not has_hundredths(terms.currency) {
+          " A credit is a whole number of {terms.currency}, and is rounded down if it would otherwise be more than the fee."
+        }
       </Rule>
     </dl>
   </section>

@@ -70,9 +70,8 @@ test "uptime, allowances and credits go by the month's own length" {
     == "Below 99.9% over {expected.allowance} min this month 10% back"
 }
 
-// Yen have no cents, but get two places like any other currency.
 test "every sum of money is in the contracts' currency" {
-  (code, sign) = each(("EUR", "€"), ("JPY", "¥"))
+  (code, sign, cents) = each(("EUR", "€", ".00"), ("JPY", "¥", ""))
   tab = open_tab("/")
   tab.click("Contracts")
   tab.click("Edit terms")
@@ -85,19 +84,19 @@ test "every sum of money is in the contracts' currency" {
 
   tab.click("Statement")
   expect tab.texts(css(".verdict"))
-    == ["US East went over the allowance. {sign}5,775.00 is due to 4 customers."]
+    == ["US East went over the allowance. {sign}5,775{cents} is due to 4 customers."]
   expect tab.texts(css("#credits tr:nth-child(6) .note"))[0] == "Standard, {sign}849.99 a month"
-  expect tab.texts(css("td.due"))[5..] == ["{sign}85.00", "{sign}5,775.00"]
+  expect tab.texts(css("td.due"))[5..] == ["{sign}85{cents}", "{sign}5,775{cents}"]
   expect letter_to(tab, "Tidewater Games")
-    .ends_with("credits 10% of your {sign}849.99 fee. You are due {sign}85.00.")
+    .ends_with("credits 10% of your {sign}849.99 fee. You are due {sign}85{cents}.")
   expect billing_rows(tab) == [
     "Month,Customer,Plan,Worst region,Downtime (min),Uptime (%),Fee,Credit (%),Due,Currency",
-    "2026-12,Halcyon Bank,Enterprise,US East,72.3000,99.838,18000.00,25.00,4500.00,{code}",
-    "2026-12,Kite & Anchor,Standard,US East,72.3000,99.838,2400.00,10.00,240.00,{code}",
-    "2026-12,Maison Verte,Standard,Europe,43.2000,99.903,1250.00,0.00,0.00,{code}",
-    "2026-12,Nordlicht Energie,Enterprise,Europe,43.2000,99.903,9500.00,10.00,950.00,{code}",
-    "2026-12,Sakura Logistics,Enterprise,Asia Pacific,19.6500,99.955,7200.00,0.00,0.00,{code}",
-    "2026-12,Tidewater Games,Standard,US East,72.3000,99.838,849.99,10.00,85.00,{code}",
+    "2026-12,Halcyon Bank,Enterprise,US East,72.3000,99.838,18000.00,25.00,4500{cents},{code}",
+    "2026-12,Kite & Anchor,Standard,US East,72.3000,99.838,2400.00,10.00,240{cents},{code}",
+    "2026-12,Maison Verte,Standard,Europe,43.2000,99.903,1250.00,0.00,0{cents},{code}",
+    "2026-12,Nordlicht Energie,Enterprise,Europe,43.2000,99.903,9500.00,10.00,950{cents},{code}",
+    "2026-12,Sakura Logistics,Enterprise,Asia Pacific,19.6500,99.955,7200.00,0.00,0{cents},{code}",
+    "2026-12,Tidewater Games,Standard,US East,72.3000,99.838,849.99,10.00,85{cents},{code}",
   ]
 }
 
