@@ -1,5 +1,5 @@
 import test_tabs { BrowserTab, css, open_tab }
-import ./views/steps { fill_outage, totals }
+import ./views/steps { change_contract, fill_outage, totals }
 
 with test_tabs
 
@@ -103,4 +103,61 @@ test "a book that can't be read can still be downloaded, after the example has b
   tab.click("More")
   tab.click("Download what couldn't be read")
   expect tab.downloads()[0].text() == "a year of outages, damaged"
+}
+
+// The example's backup, with a record typed in after the one that ends with `last`.
+fn example_with(last: Str, record: Str) -> Text {
+  json.encode(example_book()).replace(last, "{last},{record}")
+}
+
+fn with_second_halcyon() -> Text {
+  example_with(`[3,1]}`, `{"id":7,"name":"halcyon bank","plan":2,"fee":18000,"regions":[1,2]}`)
+}
+
+test "a backup that repeats a name is refused before anything is asked or changed" {
+  (backup, repeated) = each(
+    (with_second_halcyon(), "customers called “halcyon bank”"),
+    (example_with(`"Asia Pacific"}`, `{"id":4,"name":"Europe"}`), "regions called “Europe”"),
+    (
+      example_with(`99.800,"credit":50.00}]}`, `{"id":3,"name":"Standard","levels":[]}`),
+      "plans called “Standard”",
+    ),
+  )
+  tab = open_tab("/")
+  has_own_work = each(false, true)
+  if has_own_work {
+    change_contract(tab, "Edit terms", "Name of the service", "Search")
+  }
+
+  tab.click("Statement")
+  stored = tab.stored(:unsent, "book")
+  drop_backup(tab, backup)
+  expect tab.is_visible("That backup has two {repeated}, so nothing has changed.")
+  expect tab.has_text(css(".verdict"), "$5,775.00 is due to 4 customers.")
+  expect tab.is_enabled("Undo the last change") == has_own_work
+  expect tab.stored(:unsent, "book") == stored
+}
+
+test "a backup's outages may share a title" {
+  tab = open_tab("/")
+  drop_backup(tab, json.encode(example_book()).replace("Cold caches", "Retry storm"))
+  tab.click("Outages")
+  expect tab.count(css(".title", text: "Retry storm")) == 2
+}
+
+test "a saved book that repeats a name still opens, so that one can be renamed or removed" {
+  tab = open_tab("/")
+  tab.store(:unsent, "book", with_second_halcyon())
+  tab.reload()
+  expect tab.has_text(css(".verdict"), "$10,275.00 is due to 5 customers.")
+  if each(true, false) {
+    change_contract(tab, "Edit halcyon bank", "Name", "Halcyon Trust")
+    tab.click("Statement")
+    expect tab.is_visible("Letter to Halcyon Trust")
+  } else {
+    tab.click("Contracts")
+    tab.click("Remove halcyon bank")
+    tab.click("Statement")
+    expect tab.has_text(css(".verdict"), "$5,775.00 is due to 4 customers.")
+  }
 }
