@@ -4,11 +4,12 @@ import json
 import time
 import widgets/dialog
 import widgets/toasts
-import ./rules/books { Book, Terms }
+import ./rules/books { Book, Terms, read_backup }
 import ./rules/example { example_book }
 import ./rules/spans { Month }
 import ./sheets
 import ./store
+import ./words
 
 pub fn download() {
   name = "downtime-backup-{time.date(Clock.now())}.json"
@@ -24,10 +25,7 @@ pub action restore(file: File) {
   queue if running
 
   text = await Files.read_text(file) else ""
-  book = json.try_decode<Book>(text) else return toasts.show(
-    "That isn't a backup from this page, so nothing has changed.",
-    kind: :error,
-  )
+  book = read_backup(text) catch fault { return toasts.show(words.bad_backup(fault), kind: :error) }
   _ = await replace_book(book, "Restored the backup.")
 }
 

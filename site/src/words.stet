@@ -2,7 +2,7 @@
 // Minutes are never rounded, so a printed column adds up.
 import locale
 import time
-import ./rules/books { Refusal }
+import ./rules/books { BadBackup, Refusal }
 import ./rules/credits { Money }
 import ./rules/currencies { has_hundredths }
 import ./rules/outages { NoticeHours, Outage }
@@ -125,5 +125,11 @@ pub fn refusal(reason: Refusal) -> Text {
     :no_such_plan => "That plan has been removed."
     :in_use(user) => "It can't be removed while “{user}” uses it."
     :out_of_date => "Another tab has made changes, which are now shown. Check them, and try again."
+  }
+}
+
+pub fn bad_backup(fault: BadBackup) -> Text {
+  match fault {
+    :unreadable => "That isn't a backup from this page, so nothing has changed."
   }
 }

@@ -67,6 +67,30 @@ fn are_distinct(ids: [Int]) -> Bool {
 
 fn is_same_name(a: Str, b: Str) -> Bool { unicode.name_key(a) == unicode.name_key(b) }
 
+// Why a backup isn't restored.
+pub type BadBackup = unreadable
+
+// A backup may have been edited by hand, so its names are held to the forms' rule. That isn't one
+// of the book's own claims, since a saved book that breaks it still has to open.
+pub fn read_backup(text: Str) -> Book fails BadBackup {
+  claim succeeds == (json.try_decode<Book>(text) is some(book) and has_own_names(book))
+  claim if succeeds { json.try_decode<Book>(text) == result }
+
+  json.try_decode<Book>(text) else fail BadBackup.unreadable
+}
+
+spec fn has_own_names(book: Book) -> Bool {
+  all_differ(book.regions.map(it => it.name))
+    and all_differ(book.plans.map(it => it.name))
+    and all_differ(book.customers.map(it => it.name))
+}
+
+spec fn all_differ(names: [Text]) -> Bool {
+  every i in 0..names.size {
+    every j in 0..i { not is_same_name(names[i], names[j]) }
+  }
+}
+
 pub fn Book.region_names(self, ids: [RegionId]) -> List<Text> {
   @regions.filter(region => ids.has(region.id)).map(region => region.name)
 }

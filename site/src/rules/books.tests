@@ -91,3 +91,34 @@ test "a month is listed just when it has a minute of an outage" (outages: List<D
   expect book.months_with_outages()
     == months.filter(month => book.outages.any(it => it.affects(1, span_of(month))))
 }
+
+test "a backup is refused just when a form would refuse one of its names" {
+  name: Name = each("Ada", " ADA ", "east", "West", "standard", "Outage 1", "Zoe", "ZOE\u{308}")
+  var book = small_book()
+  book.save_customer(Customer { ..ada, id: 2, name: "Zoë" })
+  var edited = copy book
+  is_taken = {
+    match each(0..3) {
+      0 => {
+        edited.regions.push(Region { id: 9, name })
+        book.save_region(Region { id: 9, name })
+      }
+      1 => {
+        edited.plans.push(Plan { id: 9, name, levels: [] })
+        book.save_plan(Plan { id: 9, name, levels: [] })
+      }
+      else => {
+        edited.customers.push(Customer { ..ada, id: 9, name })
+        book.save_customer(Customer { ..ada, id: 9, name })
+      }
+    }
+
+    false
+  } catch _ {
+    true
+  }
+
+  backup = json.encode(edited)
+  expect json.try_decode<Book>(backup) == edited
+  if is_taken { expect read_backup(backup) fails _ } else { expect read_backup(backup) == book }
+}
