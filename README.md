@@ -18,6 +18,7 @@ Ctrl+Z undoes a change, until you reload or another tab saves. The menu download
 - **A tab that has missed another's changes** catches up, and asks you to try again. Browsers have no lock on this storage, so of two saves within a few milliseconds, one can be lost.
 - **A form keeps its entries** if another tab removes its record, and Save puts the record back.
 - **The browser asks before you leave** a half-filled form, or work that it had no room to store. A phone may not ask.
+- **A backup that repeats a name is refused,** and nothing changes. That's two customers, plans or regions whose names the forms would call the same, whatever their case or the spaces around them. Outages may share a title. A book that's already saved with such a name still opens, and credits both customers until you rename or remove one, so do that before you back it up.
 - **Saved data that can't be read** can be downloaded from the menu, to mend and restore.
 - **The CSV is UTF-8 with a byte-order mark,** which Excel needs. A billing import has to skip the mark.
 
@@ -66,6 +67,7 @@ These are proved, for every input, in site/src/rules.
 - Saving a region, outage, plan or customer replaces the one with its id, or else adds it last. Removing one takes out just that one. Everything else stays as it was, and in the same order. Saving the terms changes no record.
 - A save is refused just when its name is taken, or it refers to a missing region or plan. Outages may share a title. A removal is refused just when the record is in use. A refusal changes nothing.
 - No outage or customer refers to a region or a plan that has gone, and no two records of a kind share an id.
+- A backup is accepted just when it reads as a book in which no two regions, plans or customers have the same name.
 
 The proofs stop at a statement's figures and at the book in memory. They don't cover what a form passes in, what's stored, or what the page, a letter or the CSV writes out. Nor do they say that a calculation never panics, which is only tested, on generated outages and contracts.
 
@@ -75,7 +77,7 @@ These are only tested:
 
 - The minute at which an allowance ran out, and which line comes first when two outages began in the same minute. They're compared with a plain minute-by-minute count on generated outages, as are all of a line's figures.
 - Which currencies have no hundredths, and that the statement, the letters and the CSV give the same credits and total. That's tried on generated fees, in those sixteen currencies and five others.
-- Which names count as the same, the reason that a refusal gives, and which months are listed as having outages.
+- Which names count as the same, the reason that a refusal gives, that a refused backup changes nothing, and which months are listed as having outages.
 - Reading dates, and all that the page writes and draws, including the overview's sums and warnings, the close-ups, the letters and the CSV. Page tests read those back, and compare them with figures that were worked out by hand, in months of each length, several currencies and two periods of notice.
 - The forms, storage, undo, backups, two tabs at once, the print styles and fitting a phone. Each kind of change is tried with storage that's full, unreadable, or newer than the tab knows.
 

@@ -131,5 +131,6 @@ pub fn refusal(reason: Refusal) -> Text {
 pub fn bad_backup(fault: BadBackup) -> Text {
   match fault {
     :unreadable => "That isn't a backup from this page, so nothing has changed."
+    :repeats(records, name) => "That backup has two {records} called “{name}”, so nothing has changed."
   }
 }

@@ -68,7 +68,7 @@ fn are_distinct(ids: [Int]) -> Bool {
 fn is_same_name(a: Str, b: Str) -> Bool { unicode.name_key(a) == unicode.name_key(b) }
 
 // Why a backup isn't restored.
-pub type BadBackup = unreadable
+pub type BadBackup = unreadable | repeats(records: Text, name: Text)
 
 // A backup may have been edited by hand, so its names are held to the forms' rule. That isn't one
 // of the book's own claims, since a saved book that breaks it still has to open.
@@ -76,7 +76,20 @@ pub fn read_backup(text: Str) -> Book fails BadBackup {
   claim succeeds == (json.try_decode<Book>(text) is some(book) and has_own_names(book))
   claim if succeeds { json.try_decode<Book>(text) == result }
 
-  json.try_decode<Book>(text) else fail BadBackup.unreadable
+  book = json.try_decode<Book>(text) else fail BadBackup.unreadable
+  refuse_repeats("regions", book.regions.map(it => it.name))
+  refuse_repeats("plans", book.plans.map(it => it.name))
+  refuse_repeats("customers", book.customers.map(it => it.name))
+  book
+}
+
+fn refuse_repeats(records: Str, names: [Text]) fails BadBackup {
+  claim succeeds == all_differ(names)
+
+  keys = names.map(name => unicode.name_key(name))
+  for i, name in names {
+    if keys[..i].has(keys[i]) { fail BadBackup.repeats(records, name) }
+  }
 }
 
 spec fn has_own_names(book: Book) -> Bool {
