@@ -2,7 +2,7 @@
 import json
 import test_tabs { BrowserTab, css, open_tab }
 import ./rules/example { example_book }
-import ./views/steps { errors }
+import ./views/steps { errors, fill_outage, totals }
 
 with test_tabs
 
@@ -177,4 +177,26 @@ test "the browser asks before leaving just while some change isn't stored" {
 
   tab.reload()
   expect tab.browser_messages().has("Leave site?") == not has_room_again
+}
+
+fn month_shown(tab: BrowserTab) -> Text { tab.texts(css(".month output"))[0] }
+
+test "Redo shows the month of the change, wherever the page has been since" {
+  tab = open_tab("/")
+  tab.click("Outages")
+  tab.click("Remove Retry storm")
+  tab.click("Next month")
+  tab.click("Undo the last change")
+  expect month_shown(tab) == "December 2026" and totals(tab)[0] == "72.3 min"
+  tab.click("Redo the change")
+  expect month_shown(tab) == "December 2026" and totals(tab)[0] == "57.3 min"
+
+  fill_outage(tab, "Bad config", "2027-02-01T00:00", "2027-02-01T00:05", "100")
+  tab.click("Europe")
+  tab.click("Save")
+  tab.click("Undo the last change")
+  expect month_shown(tab) == "December 2026"
+  tab.click("Previous month")
+  tab.click("Redo the change")
+  expect month_shown(tab) == "February 2027" and totals(tab)[1] == "5 min"
 }
