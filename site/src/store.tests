@@ -200,3 +200,34 @@ test "Redo shows the month of the change, wherever the page has been since" {
   tab.click("Redo the change")
   expect month_shown(tab) == "February 2027" and totals(tab)[1] == "5 min"
 }
+
+test "Undo goes to the month that each step was taken from, and Redo to where its change ended" {
+  set_time_limit(120s)
+  tab = open_tab("/")
+  kinds: List<Change> = [:outage, :region, :plan, each(:customer, :removal), :terms, :replacement]
+  var began = List<Text>(), ended = List<Text>()
+  for kind in kinds {
+    button = begin(tab, kind)
+    began.push(month_shown(tab))
+    tab.click(button)
+    if kind == :replacement { tab.click("Replace") }
+    ended.push(month_shown(tab))
+    tab.click("Previous month")
+  }
+
+  // The second time round, each step that's undone is a Redo.
+  for _ in 0..2 {
+    for month in began.reversed() {
+      tab.click("Next month")
+      tab.click("Undo the last change")
+      expect month_shown(tab) == month
+    }
+
+    for i, month in ended {
+      tab.click("Next month")
+      began[i] = month_shown(tab)
+      tab.click("Redo the change")
+      expect month_shown(tab) == month
+    }
+  }
+}
