@@ -11,7 +11,7 @@ The first visit shows a made-up month. Change it, or press **Start your own**.
 3. The **Statement** has each region's itemized total beside the allowance, the credits due, and how close each customer came to the next level, as in "16.98 min short of a 50% credit". Choose a line to see it drawn minute by minute.
 4. **Print** it, copy a letter for each customer, or download the credits as CSV.
 
-Ctrl+Z undoes a change, until you reload or another tab saves. The menu downloads and restores a backup.
+Ctrl+Z undoes a change, until you reload or another tab saves. Undo shows the month that was on show just before the change, or before its Redo. Redo shows the one that was on show just after the change was first made. The menu downloads and restores a backup.
 
 - **The month's chart names each line at its end,** and the allowance too, in a column where no line goes. Up to twelve regions each have their own color, and their own dashes or thickness for a printout. After that the strokes repeat.
 - **Each tab shows its own month.** A new one opens where the last change was made. The Outages sheet links to each month in which an outage begins or ends.

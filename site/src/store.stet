@@ -9,7 +9,10 @@ import ./rules/spans { Month }
 import ./rules/statements { Statement }
 import ./words
 
-pub var history = History<Book>.new(max_steps: 100)
+// Undo goes to the month that the book was left at, and Redo to the one that it was made in.
+pub data Version { book: Book, made_in: Month }
+
+pub var history = History<Version>.new(max_steps: 100)
 
 // Undoing past another tab's change would erase it, so such a change ends the history.
 live saved =
@@ -20,6 +23,9 @@ live set_aside = storage.slot<Text>("book.unread", "", from_text: read_as_is, ar
 
 // Each tab has its own, so that a look at another month isn't a change to the book.
 live shown_month = storage.slot("month", @saved.value.month, area: :session, shows_notice: false)
+
+// The month on show just after the change that gave the present book was first made.
+var made_in = @saved.value.month
 
 pub live book = @saved.value.opened_at(@shown_month.value)
 pub live is_unreadable = @saved.is_unreadable
@@ -68,7 +74,8 @@ pub fn change(make_change: pure fn(edit Book) fails Refusal) -> ignorable Bool f
   if after == before { return false }
 
   offer_undo.stop()
-  @history.record(before)
+  @history.record(Version { book: before, made_in: @made_in })
+  @made_in = after.month
   true
 }
 
@@ -88,19 +95,19 @@ action offer_undo(message: Text) {
 }
 
 pub fn undo() {
-  var restored = copy @book
-  if @history.undo(edit restored) {
-    save(restored) catch refusal { warn_of(refusal) }
-  }
-
+  var version = Version { book: @book, made_in: @made_in }
+  if @history.undo(edit version) { return_to(version, version.book.month) }
   offer_undo.stop()
 }
 
 pub fn redo() {
-  var restored = copy @book
-  if @history.redo(edit restored) {
-    save(restored) catch refusal { warn_of(refusal) }
-  }
+  var version = Version { book: @book, made_in: @made_in }
+  if @history.redo(edit version) { return_to(version, version.made_in) }
+}
+
+fn return_to(version: Version, month: Month) {
+  save(version.book.opened_at(month)) catch refusal { return warn_of(refusal) }
+  @made_in = version.made_in
 }
 
 fn forget_history() {
