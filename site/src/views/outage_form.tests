@@ -1,4 +1,4 @@
-import test_tabs { css, open_blank_tab, open_tab }
+import test_tabs { css, open_blank_tab, open_tab, wait }
 import ./steps { errors, fill_outage, totals }
 
 with test_tabs
@@ -128,4 +128,22 @@ test "an outage's form keeps its times and share when another tab removes the ou
   expect first.is_visible("New outage")
   first.click("Save")
   expect totals(second)[0] == "72.3 min" and second.is_visible("Storm")
+}
+
+test "one slow click turns the maintenance switch off, after a refused Save" {
+  switch = "This was announced maintenance"
+  tab = open_tab("/")
+  fill_outage(tab, "Upgrade", "2026-12-20T01:00", "2026-12-20T01:30", "100")
+  tab.click("Europe")
+  tab.click(switch)
+  tab.click("Save")
+  tab.type("Window opened (UTC)", "2026-12-20T00:30")
+
+  // Asking for a box moves the test to a browser with layout, where the switch could slip away.
+  box = tab.bounding_box(switch)
+  tab.point_at(switch, box.width / 2.0, box.height / 2.0)
+  tab.pointer_down()
+  wait(100ms)
+  tab.pointer_up()
+  expect not tab.is_checked(switch)
 }
