@@ -1,5 +1,5 @@
 // What's in a form isn't lost until the person cancels it.
-import test_tabs { BrowserTab, css, open_tab }
+import test_tabs { BrowserTab, css, open_tab, wait }
 import ./steps { errors }
 
 with test_tabs
@@ -61,4 +61,50 @@ test "a form can be finished after another tab has removed a region that it had 
   tab.click("A removed region")
   tab.click("Save")
   expect tab.has_text(css("tr", showing: "Our work"), regions)
+}
+
+const time = "2026-12-20T00:30"
+
+// The buttons that open each form, and an entry that fits each of its fields.
+table blank_form(form: Form) -> (List<Text>, List<(Text, Text)>) {
+  :outage   => (
+    ["Add outage", "This was announced maintenance"],
+    [
+      ("What happened", "Upgrade"),
+      ("Started (UTC)", time),
+      ("Ended (UTC)", "2026-12-20T01:30"),
+      ("Requests that failed (%)", "50"),
+      ("Window opened (UTC)", time),
+      ("Window closed (UTC)", "2026-12-20T01:30"),
+      ("Customers were told (UTC)", time),
+    ],
+  )
+  :region   => (["Add region"], [("Name", "Brazil")])
+  :plan     => (["Add plan"], [("Name", "Gold"), ("Uptime below (%), level 1", "99"), ("Credit (% of fee), level 1", "5")])
+  :customer => (["Add customer"], [("Name", "Orbit"), ("Monthly fee (USD)", "10")])
+  :terms    => (["Edit terms"], [("Name of the service", "Search"), ("Uptime target (%)", "99"), ("Notice for maintenance (hours)", "1"), ("Currency code", "EUR")])
+}
+
+test "no control moves while the mouse is down, as each mistake of a refused Save is mended" {
+  set_time_limit(120s)
+  (openers, entries) = blank_form(each(Form.all))
+  tab = open_tab("/")
+  tab.resize(each(1280, 360), 1200)
+  tab.click("Contracts")
+  for button in openers { tab.click(button) }
+  for (field, _) in entries { tab.type(field, "") }
+  tab.click("Save")
+  expect errors(tab).size >= entries.size
+
+  controls = css("dialog input, dialog select, dialog button")
+  for (field, entry) in entries {
+    tab.type(field, entry)
+    tab.hover(css("dialog h2"))
+    boxes = tab.bounding_boxes(controls)
+    tab.pointer_down()
+    wait(100ms)
+    expect not tab.is_focused(field)
+    expect tab.bounding_boxes(controls) == boxes
+    tab.pointer_up()
+  }
 }
