@@ -7,7 +7,7 @@ A monthly statement that adds overlapping outages into one honest total for each
 The first visit shows a made-up month. Change it, or press **Start your own**.
 
 1. Under **Contracts**, enter the uptime target, the notice that maintenance needs, and your regions, credit plans and customers.
-2. **Add outage** (or N) takes its times in UTC, its regions and the share of requests that failed. For maintenance, also give the announced window and when customers were told.
+2. **Add outage** (or N) takes its times in UTC, its regions and the share of requests that failed. For maintenance, also give the announced window and when customers were told. A blank end follows the start as you type it.
 3. The **Statement** has each region's itemized total beside the allowance, the credits due, and how close each customer came to the next level, as in "16.98 min short of a 50% credit". Choose a line to see it drawn minute by minute.
 4. **Print** it, copy a letter for each customer, or download the credits as CSV.
 

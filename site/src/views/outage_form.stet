@@ -56,14 +56,28 @@ pub view OutageForm(id: Int, on.close) {
 }
 
 view SpanFields(from: Str, to: Str, edit span: Draft<Span>) {
+  var is_end_following = false
+
   // This saves typing the date twice. It can't be saved by mistake, since it has no length.
+  // It's done as the start is typed, since a change on leaving it could shift the form in
+  // mid-click.
   fn suggest_end() {
-    if @span.to.text().is_empty() and @span.from.value() is some(start) { @span.to.set(start) }
+    if @span.to.text().is_empty() { @is_end_following = true }
+    if not @is_end_following { return }
+    match @span.from.value() {
+      some(start) => @span.to.set(start)
+      none => editing.enter(edit @span.to, "")
+    }
   }
 
   <div class="pair">
     <Field label="{from} (UTC)">
-      <input type="datetime-local" value={edit @span.from} on.blur={suggest_end()}/>
+      <input
+        type="datetime-local"
+        value={edit @span.from}
+        on.input={suggest_end()}
+        on.blur={@is_end_following = false}
+      />
     </Field>
     <Field label="{to} (UTC)"><input type="datetime-local" value={edit @span.to}/></Field>
   </div>

@@ -147,3 +147,12 @@ test "one slow click turns the maintenance switch off, after a refused Save" {
   tab.pointer_up()
   expect not tab.is_checked(switch)
 }
+
+test "the end that's offered follows the start until that field is left" {
+  tab = open_tab("/")
+  tab.click("Add outage")
+  for start in ["2026-12-15T09:26", "", "2026-12-15T21:26"] {
+    tab.type("Started (UTC)", start)
+    expect tab.value("Ended (UTC)") == start
+  }
+}
