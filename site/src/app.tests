@@ -43,7 +43,7 @@ test "using exactly the allowance keeps the promise" {
   tab.click("Europe")
   tab.click("Save")
   expect tab.texts(css(".gauge .balance"))[1] == "100% used, 0 min left"
-  expect tab.texts(css(".closeness"))[2] == "Right on the line for 10%"
+  expect tab.texts(css(".closeness"))[2] == "Right on the line for a 10% credit"
   expect tab.attribute(css("tr:nth-child(3) .ladder > div"), "style") == "width: 100%;"
   expect tab.is_visible("US East went over the allowance. $5,775.00 is due to 4 customers.")
 }

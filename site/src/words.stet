@@ -8,7 +8,7 @@ import ./rules/currencies { has_hundredths }
 import ./rules/outages { NoticeHours, Outage }
 import ./rules/spans { Minute, Month, Span, minutes_a_day }
 import ./rules/statements { Account }
-import ./rules/units { Downtime }
+import ./rules/units { Downtime, Percent }
 
 // All the decimal places that aren't zero, and at least `places` of them.
 pub fn exact(downtime: Downtime, places: Size = 0) -> Text {
@@ -106,11 +106,17 @@ pub fn plain_money(amount: Money, currency: Str) -> Text {
   if needs_decimals(amount, currency) { "{amount}" } else { "{amount.to_int(:down)}" }
 }
 
+// Up to a hundred, only eight, eleven, eighteen and the eighties begin with a vowel's sound.
+fn a_credit_of(share: Percent) -> Text {
+  article = if share.to_int(:down) is 8 | 11 | 18 | 80..=89 { "an" } else { "a" }
+  "{article} {percent(share)} credit"
+}
+
 // How close a customer came to the next level of credit.
 pub fn closeness(account: Account) -> Text {
   if account.plan.levels.is_empty() { return "This plan has no credits" }
   next = account.next else return "Already at the top level"
-  credit = percent(next.level.credit)
+  credit = a_credit_of(next.level.credit)
   if next.distance == 0 {
     "Right on the line for {credit}"
   } else {
@@ -131,6 +137,7 @@ pub fn refusal(reason: Refusal) -> Text {
 pub fn bad_backup(fault: BadBackup) -> Text {
   match fault {
     :unreadable => "That isn't a backup from this page, so nothing has changed."
-    :repeats(records, name) => "That backup has two {records} called “{name}”, so nothing has changed."
+    :repeats(records, name) =>
+      "That backup has two {records} called “{name}”, so nothing has changed."
   }
 }

@@ -1,5 +1,4 @@
 import ./rules/helpers { announced, incident, span }
-import ./rules/units { Percent }
 
 expect exact(1200) == "1,200"
 expect exact(0.0301) == "0.0301"
@@ -41,4 +40,13 @@ test "maintenance that's announced as its window opens is excused if no notice i
   work =
     announced(incident(1, "10 02:00", "10 03:00", 100), span("10 02:00", "10 03:00"), "10 02:00")
   expect ruling(work, 0) == "Excused: inside its window, with 0 min of notice"
+}
+
+test "a credit has the article that it's spoken with" {
+  shares: List<Percent> = [0.8, 1, 7.99, 8, 8.5, 10, 11, 11.25, 18, 28, 79.99, 80, 89.99, 90, 100]
+  expect shares.map(a_credit_of) == [
+    "a 0.8% credit", "a 1% credit", "a 7.99% credit", "an 8% credit", "an 8.5% credit",
+    "a 10% credit", "an 11% credit", "an 11.25% credit", "an 18% credit", "a 28% credit",
+    "a 79.99% credit", "an 80% credit", "an 89.99% credit", "a 90% credit", "a 100% credit",
+  ]
 }

@@ -30,7 +30,7 @@ const columns: List<Column> = [
   column("name", "Customer", sortable: false, cell_class: "wrap"),
   column("uptime", "Worst uptime", sortable: false, cell_class: "wrap"),
   column("credit", "Credit", sortable: false),
-  column("closeness", "Next level", sortable: false),
+  column("closeness", "Next level", sortable: false, cell_class: "wrap"),
   column("amount", "Due", sortable: false, numeric: true, cell_class: "due"),
   actions_column("Letter"),
 ]

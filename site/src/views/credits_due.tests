@@ -21,8 +21,12 @@ test "each customer's credit is listed, with the total" {
 test "each customer's distance from the next level is written and drawn" {
   tab = open_tab("/")
   expect tab.texts(css(".closeness")) == [
-    "16.98 min short of 50%", "150.9 min short of 25%", "1.44 min short of 10%",
-    "1.44 min short of 25%", "2.67 min short of 10%", "150.9 min short of 25%",
+    "16.98 min short of a 50% credit",
+    "150.9 min short of a 25% credit",
+    "1.44 min short of a 10% credit",
+    "1.44 min short of a 25% credit",
+    "2.67 min short of a 10% credit",
+    "150.9 min short of a 25% credit",
   ]
   expect tab.attribute(css("tr:first-child .ladder > div"), "style") == "width: 62%;"
   expect tab.attribute(css("tr:nth-child(5) .ladder > div"), "style") == "width: 88%;"

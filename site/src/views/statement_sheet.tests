@@ -21,7 +21,7 @@ const february = Expected {
   days: 28,
   allowance: "40.32",
   uptime: "99.895",
-  closeness: "159.6 min short of 25%",
+  closeness: "159.6 min short of a 25% credit",
   credit: "10.00",
   due: "125.00",
 }
@@ -31,7 +31,7 @@ const leap_february = Expected {
   days: 29,
   allowance: "41.76",
   uptime: "99.899",
-  closeness: "166.8 min short of 25%",
+  closeness: "166.8 min short of a 25% credit",
   credit: "10.00",
   due: "125.00",
 }
@@ -41,7 +41,7 @@ const april = Expected {
   days: 30,
   allowance: "43.2",
   uptime: "99.902",
-  closeness: "1.2 min short of 10%",
+  closeness: "1.2 min short of a 10% credit",
   credit: "0.00",
   due: "0.00",
 }
