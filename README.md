@@ -79,7 +79,8 @@ These are only tested:
 - Which currencies have no hundredths, and that the statement, the letters and the CSV give the same credits and total. That's tried on generated fees, in those sixteen currencies and five others.
 - Which names count as the same, the reason that a refusal gives, that a refused backup changes nothing, and which months are listed as having outages.
 - Reading dates, and all that the page writes and draws, including the overview's sums and warnings, the close-ups, the letters and the CSV. Page tests read those back, and compare them with figures that were worked out by hand, in months of each length, several currencies and two periods of notice.
-- The forms, storage, undo, backups, two tabs at once, the print styles and fitting a phone. Each kind of change is tried with storage that's full, unreadable, or newer than the tab knows.
+- That each of the chart's lines leads to its own name, and that nothing covers a name. That's measured in Chromium, at three widths and with the print styles. The colors were only looked at.
+- The forms, storage, undo, backups, two tabs at once, the print styles and fitting a phone. Each kind of change is tried with storage that's full, unreadable, or newer than the tab knows. No form moves while the mouse is down, as a refused Save's mistakes are mended.
 
 ## Working on it
 

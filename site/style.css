@@ -64,6 +64,12 @@ p, figure { margin: 0; }
 .series-3 { --series: light-dark(#5c7a1e, #a9cc62); }
 .series-4 { --series: light-dark(#b0407c, #ee8fc0); }
 .series-5 { --series: light-dark(#1f8aa6, #6ed0e8); }
+.series-6 { --series: light-dark(#c2271d, #ff7a70); }
+.series-7 { --series: light-dark(#0b7a4b, #4fd69a); }
+.series-8 { --series: light-dark(#6b4423, #c9a183); }
+.series-9 { --series: light-dark(#4a2fd6, #9d8cff); }
+.series-10 { --series: light-dark(#3a4450, #c5ced9); }
+.series-11 { --series: light-dark(#d4570a, #ff9d42); }
 
 .note { display: block; color: var(--muted-foreground); font-weight: 400; }
 .totaled tbody tr:last-child > * { font-weight: 700; }
