@@ -11,9 +11,10 @@ The first visit shows a made-up month. Change it, or press **Start your own**.
 3. The **Statement** has each region's itemized total beside the allowance, the credits due, and how close each customer came to the next level, as in "16.98 min short of a 50% credit". Choose a line to see it drawn minute by minute.
 4. **Print** it, copy a letter for each customer, or download the credits as CSV.
 
-Ctrl+Z undoes a change, until you reload or another tab saves. Undo shows the month that was on show just before the change, or before its Redo. Redo shows the one that was on show just after the change was first made. The menu downloads and restores a backup.
+Ctrl+Z undoes a change, until you reload or another tab saves. Undo shows the month that was on show just before the change was first made, and Redo the one that was on show just after. The menu downloads and restores a backup.
 
 - **The month's chart names each line at its end,** and the allowance too, in a column where no line goes. Up to twelve regions each have their own color, and their own dashes or thickness for a printout. After that the strokes repeat.
+- **The credits table fits** at every width from a phone's up, and on paper.
 - **Each tab shows its own month.** A new one opens where the last change was made. The Outages sheet links to each month in which an outage begins or ends.
 - **A tab that has missed another's changes** catches up, and asks you to try again. Browsers have no lock on this storage, so of two saves within a few milliseconds, one can be lost.
 - **A form keeps its entries** if another tab removes its record, and Save puts the record back.
@@ -21,6 +22,19 @@ Ctrl+Z undoes a change, until you reload or another tab saves. Undo shows the mo
 - **A backup that repeats a name is refused,** and nothing changes. That's two customers, plans or regions whose names the forms would call the same, whatever their case or the spaces around them. Outages may share a title. A book that's already saved with such a name still opens, and credits both customers until you rename or remove one, so do that before you back it up.
 - **Saved data that can't be read** can be downloaded from the menu, to mend and restore.
 - **The CSV is UTF-8 with a byte-order mark,** which Excel needs. A billing import has to skip the mark.
+
+## Closing a month, and correcting it
+
+**Close the month**, on the Statement, takes any month that has ended in UTC, in any order. It asks first, giving the total, and records the statement as issue 1, with that day's date in UTC. A closed month shows its latest issue, with its number and date, on paper too. Any earlier issue can be opened and printed, and has its own letters and CSV.
+
+- **No change to outages or contracts alters an issue.** A closed month keeps its terms, regions, plans and customers, with their names. A region that it has can't be removed.
+- **Outages can still be changed.** Everywhere on the page, a closed month judges them by its own contracts, so a region that was added later counts for nothing there.
+- **When a region's total differs from the latest issue's,** the Statement says so above the issue, and lists who is still owed and who was overpaid. Every other month's Statement links to it. These notices aren't printed.
+- **Issue a correction** then records the next issue, from the outages as they stand. A customer's Due is only what was still owed, or zero, in the headline, the table, the letters and the CSV.
+- **A credit is never taken back,** or set against another customer or month. So what a customer is issued for a month adds up to the largest full credit in any of its issues.
+- **Withdraw** removes the latest issue, and the page forgets that it was paid. Withdrawing issue 1 reopens the month, under today's contracts.
+- **These are changes like any other,** for Undo, Redo, other tabs and backups. If another tab changes the book while you're being asked, nothing is recorded or withdrawn, and you're asked to try again.
+- **Starting afresh leaves no closed months,** and a book or a backup from before months could be closed has them all open.
 
 ## Where the brief was silent
 
@@ -33,7 +47,7 @@ The owner has settled these. Check them against your contracts.
 - **A level is reached when uptime is strictly below it.** Levels don't add up: the largest credit is paid. Of two levels at the same uptime, the larger is shown as next. Of two that pay the same, the one that was reached first is named.
 - **In a tie, the outage that began first gets the minute.** The total is the same either way.
 - **All customers share one period of notice,** so a region has one total. The service's target sets the allowance, and each plan's levels set the credits.
-- **Terms have no history, for now.** Changing a fee or a plan, or adding or removing a customer, changes earlier months' statements too.
+- **Every open month goes by today's contracts.** Changing a fee or a plan, or adding or removing a customer, changes an earlier month's statement too, unless that month is closed.
 - **Months are calendar months in UTC,** and an outage that crosses into another is split.
 - **Minutes are never rounded,** and uptime is rounded down.
 - **Each credit is rounded up to its currency's unit,** or down if that would be more than the fee. The total is the sum of the rounded credits. The unit is a whole one in BIF, CLP, DJF, GNF, ISK, JPY, KMF, KRW, PYG, RWF, UGX, VND, VUV, XAF, XOF and XPF, whose credits are written without decimals. Every other code keeps hundredths, even one such as KWD that has thousandths.
