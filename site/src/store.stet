@@ -9,8 +9,11 @@ import ./rules/spans { Month }
 import ./rules/statements { Statement }
 import ./words
 
-// Undo goes to the month that the book was left at, and Redo to the one that it was made in.
-pub data Version { book: Book, made_in: Month }
+// The months on show just before and just after a change was first made. Undo goes to the one, and
+// Redo to the other.
+pub data Move { from: Month, to: Month }
+
+pub data Version { book: Book, made_by: Move }
 
 pub var history = History<Version>.new(max_steps: 100)
 
@@ -24,8 +27,8 @@ live set_aside = storage.slot<Text>("book.unread", "", from_text: read_as_is, ar
 // Each tab has its own, so that a look at another month isn't a change to the book.
 live shown_month = storage.slot("month", @saved.value.month, area: :session, shows_notice: false)
 
-// The month on show just after the change that gave the present book was first made.
-var made_in = @saved.value.month
+// The move of the change that gave the present book.
+var made_by = Move { from: @saved.value.month, to: @saved.value.month }
 
 pub live book = @saved.value.opened_at(@shown_month.value)
 pub live is_unreadable = @saved.is_unreadable
@@ -74,8 +77,8 @@ pub fn change(make_change: pure fn(edit Book) fails Refusal) -> ignorable Bool f
   if after == before { return false }
 
   offer_undo.stop()
-  @history.record(Version { book: before, made_in: @made_in })
-  @made_in = after.month
+  @history.record(Version { book: before, made_by: @made_by })
+  @made_by = Move { from: before.month, to: after.month }
   true
 }
 
@@ -95,19 +98,19 @@ action offer_undo(message: Text) {
 }
 
 pub fn undo() {
-  var version = Version { book: @book, made_in: @made_in }
-  if @history.undo(edit version) { return_to(version, version.book.month) }
+  var version = Version { book: @book, made_by: @made_by }
+  if @history.undo(edit version) { return_to(version, @made_by.from) }
   offer_undo.stop()
 }
 
 pub fn redo() {
-  var version = Version { book: @book, made_in: @made_in }
-  if @history.redo(edit version) { return_to(version, version.made_in) }
+  var version = Version { book: @book, made_by: @made_by }
+  if @history.redo(edit version) { return_to(version, version.made_by.to) }
 }
 
 fn return_to(version: Version, month: Month) {
   save(version.book.opened_at(month)) catch refusal { return warn_of(refusal) }
-  @made_in = version.made_in
+  @made_by = version.made_by
 }
 
 fn forget_history() {

@@ -181,7 +181,7 @@ test "the browser asks before leaving just while some change isn't stored" {
 
 fn month_shown(tab: BrowserTab) -> Text { tab.texts(css(".month output"))[0] }
 
-test "Redo shows the month of the change, wherever the page has been since" {
+test "Undo and Redo show the month of the change, wherever the page has been since" {
   tab = open_tab("/")
   tab.click("Outages")
   tab.click("Remove Retry storm")
@@ -199,9 +199,13 @@ test "Redo shows the month of the change, wherever the page has been since" {
   tab.click("Previous month")
   tab.click("Redo the change")
   expect month_shown(tab) == "February 2027" and totals(tab)[1] == "5 min"
+
+  // Redo was pressed in November, which has nothing to do with the change.
+  tab.click("Undo the last change")
+  expect month_shown(tab) == "December 2026"
 }
 
-test "Undo goes to the month that each step was taken from, and Redo to where its change ended" {
+test "Undo goes to the month where each change began, and Redo to where it ended" {
   set_time_limit(120s)
   tab = open_tab("/")
   kinds: List<Change> = [:outage, :region, :plan, each(:customer, :removal), :terms, :replacement]
@@ -223,9 +227,8 @@ test "Undo goes to the month that each step was taken from, and Redo to where it
       expect month_shown(tab) == month
     }
 
-    for i, month in ended {
+    for month in ended {
       tab.click("Next month")
-      began[i] = month_shown(tab)
       tab.click("Redo the change")
       expect month_shown(tab) == month
     }
