@@ -29,7 +29,7 @@ pub Row is fields.Fields
 const columns: List<Column> = [
   column("name", "Customer", sortable: false, cell_class: "wrap"),
   column("uptime", "Worst uptime", sortable: false, cell_class: "wrap"),
-  column("credit", "Credit", sortable: false),
+  column("credit", "Credit", sortable: false, cell_class: "wrap"),
   column("closeness", "Next level", sortable: false, cell_class: "wrap"),
   column("amount", "Due", sortable: false, numeric: true, cell_class: "due"),
   actions_column("Letter"),

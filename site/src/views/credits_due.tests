@@ -4,7 +4,7 @@ import ../rules/books { Customer, Terms }
 import ../rules/credits { Fee, Level, Money, Plan }
 import ../rules/example { example_book }
 import ../rules/units { Share }
-import ./steps { billing_rows, change_contract, letter_to }
+import ./steps { billing_rows, change_contract, enlarge_halcyon, expect_credits_to_fit, letter_to }
 
 with test_tabs
 
@@ -155,4 +155,11 @@ test "the statement, the letters and the CSV give the same payable credits, whic
     expect amounts[..6] == statement.accounts.map(it => it.amount)
       and amounts[..6].sum() == amounts[6]
   }
+}
+
+test "the table fits at every width, and on paper" {
+  set_time_limit(120s)
+  tab = open_tab("/")
+  if each(false, true) { enlarge_halcyon(tab) }
+  expect_credits_to_fit(tab)
 }

@@ -38,3 +38,25 @@ pub fn change_contract(tab: BrowserTab, opener: Str, field: Str, text: Str) {
   tab.type(field, text)
   tab.click("Save")
 }
+
+// The credits table needs no scrolling sideways, on any screen or on paper.
+pub fn expect_credits_to_fit(tab: BrowserTab) {
+  screens = [320, 390, 768, 769, 820, 840, 900, 1024, 1280].map(width => (width, false))
+  for (width, is_printing) in screens + [(680, true), (1000, true)] {
+    tab.resize(width, 900)
+    tab.set_printing(is_printing)
+    expect not tab.overflows_horizontally(css("#credits .totaled"))
+    boxes = tab.bounding_boxes(css("#credits td.due, #credits td button"))
+    expect boxes.size == if is_printing { 7 } else { 13 }
+    for box in boxes { expect 0.0 <= box.x and box.x + box.width <= F64(width) }
+  }
+
+  tab.set_printing(false)
+}
+
+// Gives Halcyon Bank the largest fee, and a long name with nowhere to break.
+pub fn enlarge_halcyon(tab: BrowserTab) {
+  change_contract(tab, "Edit Halcyon Bank", "Monthly fee (USD)", "1000000000000")
+  change_contract(tab, "Edit Halcyon Bank", "Name", "Halcyon".repeat(8))
+  tab.click("Statement")
+}
