@@ -16,7 +16,7 @@ test "any names reach a spreadsheet whole, each in its column" (
   plan: Name,
   region: Name,
 ) {
-  var statement = Statement(example_book())
+  var statement = example_book().statement()
   edit account = statement.accounts[0]
   account.customer.name = customer
   account.plan.name = plan

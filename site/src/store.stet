@@ -6,7 +6,6 @@ import widgets/toasts
 import ./rules/books { Book, Refusal }
 import ./rules/example { example_book }
 import ./rules/spans { Month }
-import ./rules/statements { Statement }
 import ./words
 
 // The months on show just before and just after a change was first made. Undo goes to the one, and
@@ -34,7 +33,7 @@ pub live book = @saved.value.opened_at(@shown_month.value)
 pub live is_unreadable = @saved.is_unreadable
 pub live has_unreadable_text = @is_unreadable or @set_aside.found is not none
 pub live is_stored = not @saved.has_failed
-pub live statement = Statement(@book)
+pub live statement = @book.statement()
 
 fn read_as_is(text: Str) -> Text? { text }
 

@@ -1,9 +1,11 @@
 // Everything that the engineer enters. Her statements are all worked out from it.
 import json { Json }
 import unicode
+import ./contracts { Contracts }
 import ./credits { Fee, Plan }
 import ./outages { NoticeHours, Outage }
 import ./spans { Month }
+import ./statements { Statement }
 import ./units { Name, RegionId, Regions }
 import ./uptime { Target }
 
@@ -52,14 +54,14 @@ pub fn Book.new(take terms: Terms, month: Month) -> Book {
 
 pub fn Book.opened_at(self, month: Month) -> Book { Book { ..self, month } }
 
-fn are_known(ids: [RegionId], regions: [Region]) -> Bool {
+pub fn are_known(ids: [RegionId], regions: [Region]) -> Bool {
   // The book's claims call this too, so they wouldn't notice a slip in it.
   claim result == every id in ids { regions.map(it => it.id).has(id) }
 
   ids.all(id => regions.any(region => region.id == id))
 }
 
-fn are_distinct(ids: [Int]) -> Bool {
+pub fn are_distinct(ids: [Int]) -> Bool {
   every i in 0..ids.size {
     every j in 0..i { ids[i] != ids[j] }
   }
@@ -108,9 +110,8 @@ pub fn Book.region_names(self, ids: [RegionId]) -> List<Text> {
   @regions.filter(region => ids.has(region.id)).map(region => region.name)
 }
 
-pub fn Book.plan_of(self, customer: Customer) -> Plan {
-  @plans.first_where(plan => plan.id == customer.plan) else panic("a book has its customers' plans")
-}
+// The statement of the month that it's open at.
+pub fn Book.statement(self) -> Statement { Statement(Contracts(self), @outages, @month) }
 
 // The months in which an outage begins or ends, from the earliest. Those between are left out,
 // since a mistyped year could give thousands.

@@ -1,8 +1,10 @@
 // A month's statement: each region's total, and each customer's credit.
 import time
-import ./books { Book, Customer, Region, Terms }
+import ./books { Customer, Region, Terms }
+import ./contracts { Contracts }
 import ./credits { Level, Money, Plan, amount_due, is_payable }
 import ./ledgers { Item, Ledger, minute_by_minute }
+import ./outages { Outage }
 import ./spans { Month, minutes_a_day, span_of }
 import ./units { Downtime, Percent }
 import ./uptime { Days, allowance, uptime_after }
@@ -33,36 +35,36 @@ pub data Statement {
   accounts: List<Account>,
 }
 
-pub fn Statement.new(book: Book) -> Statement {
+pub fn Statement.new(contracts: Contracts, outages: [Outage], month: Month) -> Statement {
   // Every region is listed, with the total that the rules give it.
-  claim result.regions.map(it => it.region) == book.regions
+  claim result.regions.map(it => it.region) == contracts.regions
   claim every it in result.regions {
     it.ledger.total.units
-      == minute_by_minute(book.outages, it.region.id, span_of(book.month), book.terms.notice)
+      == minute_by_minute(outages, it.region.id, span_of(month), contracts.terms.notice)
   }
 
   // All that's claimed of a ledger's lines is true of a statement's.
   claim every it in result.regions {
-    identical(it.ledger, Ledger(book.outages, it.region.id, span_of(book.month), book.terms.notice))
+    identical(it.ledger, Ledger(outages, it.region.id, span_of(month), contracts.terms.notice))
   }
 
   // Every customer is listed, and judged by the worst of their own regions.
-  claim result.accounts.map(it => it.customer) == book.customers
+  claim result.accounts.map(it => it.customer) == contracts.customers
   claim every account in result.accounts { is_judged_by_worst(account, result.regions) }
 
   // The allowance and the credits are for a month of this length, under each customer's own plan.
-  claim result.days * minutes_a_day == span_of(book.month).minutes()
-  claim result.allowance == allowance(book.terms.target, result.days)
-  claim every account in result.accounts { is_paid_by_plan(account, book.plans, result.days) }
+  claim result.days * minutes_a_day == span_of(month).minutes()
+  claim result.allowance == allowance(contracts.terms.target, result.days)
+  claim every account in result.accounts { is_paid_by_plan(account, contracts.plans, result.days) }
 
   // Every credit can be paid, and rounding costs nobody a whole unit.
   claim every account in result.accounts {
-    is_payable(account.amount, account.customer.fee, account.credit, book.terms.currency)
+    is_payable(account.amount, account.customer.fee, account.credit, contracts.terms.currency)
   }
 
   // A region is said to have gone over just when its printed uptime is below the target.
   claim every it in result.regions {
-    result.is_over(it) == (uptime_after(it.ledger.total, result.days) < book.terms.target)
+    result.is_over(it) == (uptime_after(it.ledger.total, result.days) < contracts.terms.target)
   }
 
   // Each customer is told truly how far they are past their level, and short of the next.
@@ -70,27 +72,27 @@ pub fn Statement.new(book: Book) -> Statement {
     has_true_level(account, result.days) and has_true_next_level(account, result.days)
   }
 
-  claim result.terms == book.terms and result.month == book.month
+  claim result.terms == contracts.terms and result.month == month
 
-  (terms, month) = (book.terms, book.month)
+  terms = contracts.terms
   days = time.days_in_month(month.year, month.month)
-  regions = book.regions.map(region => {
-    RegionTotal { region, ledger: Ledger(book.outages, region.id, span_of(month), terms.notice) }
+  regions = contracts.regions.map(region => {
+    RegionTotal { region, ledger: Ledger(outages, region.id, span_of(month), terms.notice) }
   })
 
-  accounts = book.customers.map(customer => settle(customer, book, regions, days))
+  accounts = contracts.customers.map(customer => settle(customer, contracts, regions, days))
   Statement { terms, month, days, allowance: allowance(terms.target, days), regions, accounts }
 }
 
-fn settle(customer: Customer, book: Book, regions: [RegionTotal], days: Days) -> Account {
+fn settle(customer: Customer, contracts: Contracts, regions: [RegionTotal], days: Days) -> Account {
   claim identical(result.customer, customer) and is_judged_by_worst(result, regions)
-  claim is_paid_by_plan(result, book.plans, days)
-  claim is_payable(result.amount, customer.fee, result.credit, book.terms.currency)
+  claim is_paid_by_plan(result, contracts.plans, days)
+  claim is_payable(result.amount, customer.fee, result.credit, contracts.terms.currency)
   claim has_true_level(result, days) and has_true_next_level(result, days)
 
-  plan = book.plan_of(customer)
+  plan = contracts.plan_of(customer)
   worst = regions.filter(it => customer.regions.has(it.region.id)).max_by(it => it.ledger.total)
-    else panic("a book has its customers' regions")
+    else panic("contracts have their customers' regions")
   downtime = worst.ledger.total
   credit = plan.credit(downtime, days)
   Account {
@@ -99,7 +101,7 @@ fn settle(customer: Customer, book: Book, regions: [RegionTotal], days: Days) ->
     worst_region: worst.region,
     downtime,
     credit,
-    amount: amount_due(customer.fee, credit, book.terms.currency),
+    amount: amount_due(customer.fee, credit, contracts.terms.currency),
     reached: plan.level_reached(downtime, days).map(level => margin_to(level, downtime, days)),
     next: plan.next_level(downtime, days).map(level => margin_to(level, downtime, days)),
   }

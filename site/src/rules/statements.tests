@@ -6,7 +6,7 @@ import ./outages { Outage }
 
 // These figures were worked out by hand.
 test "the example's December" {
-  statement = Statement(example_book())
+  statement = example_book().statement()
   expect statement.allowance == 44.64
   expect statement.regions.map(it => it.ledger.total) == [72.3, 43.2, 19.65]
   expect statement.accounts.map(it => it.amount) == [4500, 240, 0, 950, 0, 85]
@@ -19,7 +19,7 @@ test "the example's December" {
 test "an outage across midnight gives its first minutes to November" {
   var book = example_book()
   book.month = YearMonth { year: 2026, month: 11 }
-  statement = Statement(book)
+  statement = book.statement()
   expect statement.allowance == 43.2
   expect statement.regions.map(it => it.ledger.total) == [0, 0, 12]
   expect statement.accounts[5].worst_region.name == "Asia Pacific"
@@ -39,7 +39,7 @@ test "any outages and contract give a statement, whose close-ups add up to its t
   book.save_customer(Customer { ..book.customers[0], plan: 1, fee })
   for outage in outages { book.save_outage(Outage { ..outage, regions: [1] }) }
   if outages.first()?.span.from.month() is some(month) { book.month = month }
-  for total in Statement(book).regions {
+  for total in book.statement().regions {
     expect episodes_of(total.ledger).sum(it => it.counted()) == total.ledger.total
   }
 }

@@ -140,7 +140,7 @@ test "the statement, the letters and the CSV give the same payable credits, whic
 
   for currency in "{whole} USD EUR KWD HUF ZZZ".words() {
     book.save_terms(Terms { ..book.terms, currency })
-    statement = Statement(book)
+    statement = book.statement()
     shown = rows_of(statement).map(row => figure_in(row.amount))
     billed = handouts.credits_csv(statement).lines()[1..].map(row => "{row.split(',').list()[8]}")
     promised = statement.accounts.map(account => {

@@ -1,6 +1,7 @@
 import fields
 import extra/data_table { Column, actions_column, column }
 import ../rules/books { Book, Customer }
+import ../rules/contracts { Contracts }
 import ../words
 import ./tables { RowButtons, one_page }
 
@@ -44,9 +45,10 @@ view Cell(row: Row, field: Text) {
 }
 
 fn rows_of(book: Book) -> List<Row> {
+  contracts = Contracts(book)
   book.customers.map(customer => Row {
     customer,
-    plan: book.plan_of(customer).name,
+    plan: contracts.plan_of(customer).name,
     regions: book.region_names(customer.regions).join(", "),
     fee: words.money(customer.fee, book.terms.currency),
   })

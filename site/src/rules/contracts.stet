@@ -1,0 +1,29 @@
+// All that a month's outages are judged by.
+import ./books { Book, Customer, Region, Terms, are_distinct, are_known }
+import ./credits { Plan }
+
+pub type Contracts {
+  pub readonly terms: Terms,
+  pub readonly regions: List<Region>,
+  pub readonly plans: List<Plan>,
+  pub readonly customers: List<Customer>,
+}
+  // allow(slow-guard): A service has few regions and plans.
+  claim @customers.all(customer => are_known(customer.regions, @regions))
+    and @customers.all(customer => @plans.any(plan => plan.id == customer.plan))
+  // allow(slow-guard): These lists are typed in by hand, so they stay short.
+  claim are_distinct(@regions.map(it => it.id))
+    and are_distinct(@plans.map(it => it.id))
+    and are_distinct(@customers.map(it => it.id))
+
+// The book's contracts, as they are today.
+pub fn Contracts.new(book: Book) -> Contracts {
+  claim identical(result.terms, book.terms) and identical(result.regions, book.regions)
+  claim identical(result.plans, book.plans) and identical(result.customers, book.customers)
+
+  Contracts { terms: book.terms, regions: book.regions, plans: book.plans, customers: book.customers }
+}
+
+pub fn Contracts.plan_of(self, customer: Customer) -> Plan {
+  @plans.first_where(plan => plan.id == customer.plan) else panic("contracts have their customers' plans")
+}
