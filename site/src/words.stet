@@ -130,6 +130,10 @@ pub fn refusal(reason: Refusal) -> Text {
     :no_such_region => "One of those regions has been removed. Uncheck it, and save again."
     :no_such_plan => "That plan has been removed."
     :in_use(user) => "It can't be removed while “{user}” uses it."
+    :in_closed_month(user) => "It can't be removed while {month(user)}, which is closed, has it."
+    :not_ended(early) => "{month(early)} can't be closed until it has ended in UTC."
+    :already_closed => "That month is already closed."
+    :not_closed => "That month isn't closed."
     :out_of_date => "Another tab has made changes, which are now shown. Check them, and try again."
   }
 }

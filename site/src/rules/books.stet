@@ -1,6 +1,8 @@
 // Everything that the engineer enters. Her statements are all worked out from it.
 import json { Json }
+import time { Date }
 import unicode
+import ./closed_months { ClosedMonth, Issue, has_ended }
 import ./contracts { Contracts }
 import ./credits { Fee, Plan }
 import ./outages { NoticeHours, Outage }
@@ -21,7 +23,16 @@ pub data Region { key id: RegionId, name: Name }
 pub data Customer { key id: Int, name: Name, plan: Int, fee: Fee, regions: Regions }
 
 // Why a change isn't made. Only the store gives `out_of_date`, when another tab got there first.
-pub type Refusal = name_taken | no_such_region | no_such_plan | in_use(by: Text) | out_of_date
+pub type Refusal =
+  | name_taken
+  | no_such_region
+  | no_such_plan
+  | in_use(by: Text)
+  | in_closed_month(Month)
+  | not_ended(Month)
+  | already_closed
+  | not_closed
+  | out_of_date
 
 // A saved book or a backup that breaks one of these claims can't be read.
 pub type Book {
@@ -33,6 +44,7 @@ pub type Book {
   pub readonly outages: List<Outage>,
   pub readonly plans: List<Plan>,
   pub readonly customers: List<Customer>,
+  pub readonly closed: List<ClosedMonth> = [],
 }
   // No outage or customer can drop off a statement by pointing at something that has gone.
   // allow(slow-guard): A service has few regions and plans.
@@ -45,6 +57,10 @@ pub type Book {
     and are_distinct(@outages.map(it => it.id))
     and are_distinct(@plans.map(it => it.id))
     and are_distinct(@customers.map(it => it.id))
+  // No month is closed twice, and an outage can still be entered in each region that one has.
+  // allow(slow-guard): There are twelve months a year.
+  claim are_distinct(@closed.map(it => month_id(it.month)))
+    and @closed.all(closed => are_known(closed.contracts.regions.map(it => it.id), @regions))
 
 pub Book is Json
 
@@ -66,6 +82,8 @@ pub fn are_distinct(ids: [Int]) -> Bool {
     every j in 0..i { ids[i] != ids[j] }
   }
 }
+
+fn month_id(month: Month) -> Int { month.year * 12 + month.month }
 
 fn is_same_name(a: Str, b: Str) -> Bool { unicode.name_key(a) == unicode.name_key(b) }
 
@@ -110,8 +128,14 @@ pub fn Book.region_names(self, ids: [RegionId]) -> List<Text> {
   @regions.filter(region => ids.has(region.id)).map(region => region.name)
 }
 
-// The statement of the month that it's open at.
-pub fn Book.statement(self) -> Statement { Statement(Contracts(self), @outages, @month) }
+pub fn Book.closed_month(self, month: Month) -> ClosedMonth? {
+  @closed.first_where(it => it.month == month)
+}
+
+// The statement of the month that it's open at. For a closed month, that's its latest issue.
+pub fn Book.statement(self) -> Statement {
+  @closed_month(@month)?.latest() else Statement(Contracts(self), @outages, @month)
+}
 
 // The months in which an outage begins or ends, from the earliest. Those between are left out,
 // since a mistyped year could give thousands.
@@ -233,11 +257,17 @@ pub fn Book.save_customer(edit self, take customer: Customer) {
 
 pub fn Book.remove_region(edit self, id: RegionId) {
   claim fails
-    == (@outages.any(it => it.regions.has(id)) or @customers.any(it => it.regions.has(id)))
+    == (@closed.any(it => it.contracts.regions.any(region => region.id == id))
+      or @outages.any(it => it.regions.has(id))
+      or @customers.any(it => it.regions.has(id)))
   claim if fails {
     identical(self, old self)
   } else {
     identical(self, Book { ..old self, regions: (old @regions).filter(it => it.id != id) })
+  }
+
+  if @closed.first_where(it => it.has_region(id)) is some(user) {
+    fail Refusal.in_closed_month(user.month)
   }
 
   if @outages.first_where(it => it.regions.has(id)) is some(user) {
@@ -285,6 +315,20 @@ pub fn Book.remove_customer(edit self, id: Int) {
     proof only_one_has_its_id(@customers, i, it => it.id)
     _ = @customers.remove(i)
   }
+}
+
+// Records the month's statement as issue 1.
+pub fn Book.close_month(edit self, month: Month, today: Date) {
+  if not has_ended(month, today) { fail Refusal.not_ended(month) }
+  if @closed.any(it => it.month == month) { fail Refusal.already_closed }
+  issue = Issue(today, @outages, month)
+  @closed.push(ClosedMonth { month, contracts: Contracts(self), issues: [issue] })
+}
+
+// Removes the month's latest issue. If that's issue 1, the month is open again.
+pub fn Book.withdraw_issue(edit self, month: Month) {
+  i = @closed.find_where(it => it.month == month) else fail Refusal.not_closed
+  if @closed[i].issues.size == 1 { _ = @closed.remove(i) } else { _ = @closed[i].issues.pop() }
 }
 
 // No two records share an id, so removing one removes all that have its id.

@@ -1,4 +1,5 @@
 // All that a month's outages are judged by.
+import json { Json }
 import ./books { Book, Customer, Region, Terms, are_distinct, are_known }
 import ./credits { Plan }
 
@@ -15,6 +16,8 @@ pub type Contracts {
   claim are_distinct(@regions.map(it => it.id))
     and are_distinct(@plans.map(it => it.id))
     and are_distinct(@customers.map(it => it.id))
+
+pub Contracts is Json
 
 // The book's contracts, as they are today.
 pub fn Contracts.new(book: Book) -> Contracts {

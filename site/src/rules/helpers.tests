@@ -1,6 +1,7 @@
 // Short ways for a test to write its data.
+import time { Date, YearMonth }
 import ./outages { Announcement, Outage }
-import ./spans { Minute, Span }
+import ./spans { Minute, Month, Span }
 import ./units { Share }
 
 // Reads "03 14:02" as that time on 3 December 2026. A whole date may be given in place of the day.
@@ -19,3 +20,7 @@ pub fn incident(id: Int, from: Str, to: Str, share: Share) -> Outage {
 pub fn announced(outage: Outage, window: Span, sent: Str) -> Outage {
   Outage { ..outage, announcement: Announcement { window, sent: at(sent) } }
 }
+
+pub const november: Month = YearMonth { year: 2026, month: 11 }
+pub const december: Month = YearMonth { year: 2026, month: 12 }
+pub const january_8 = Date { year: 2027, month: 1, day: 8 }

@@ -26,6 +26,9 @@ pub data Account {
 // A level, and how far the downtime was from that level's allowance.
 pub data Margin { level: Level, distance: Downtime }
 
+// Which issue of a closed month a statement is.
+pub data Stamp { number: Int, date: time.Date }
+
 pub data Statement {
   terms: Terms,
   month: Month,
@@ -33,6 +36,7 @@ pub data Statement {
   allowance: Downtime,
   regions: List<RegionTotal>,
   accounts: List<Account>,
+  stamp: Stamp? = none,
 }
 
 pub fn Statement.new(contracts: Contracts, outages: [Outage], month: Month) -> Statement {
