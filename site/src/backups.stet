@@ -50,7 +50,8 @@ fn replace_book(next: Book, message: Str) -> Bool {
   var current = copy store.book
   current.month = example.month
   if current != example {
-    detail = "Every month's outages will go, and so will your regions, plans and customers."
+    lost = if current.closed.is_empty() { "outages" } else { "outages and issues" }
+    detail = "Every month's {lost} will go, and so will your regions, plans and customers."
     if not await dialog.confirm(
       "Replace everything?",
       detail: detail,

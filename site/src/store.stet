@@ -87,7 +87,7 @@ pub fn change_and_offer_undo(message: Str, make_change: pure fn(edit Book) fails
   if is_changed { offer_undo(message) } else { toasts.show(message) }
 }
 
-fn warn_of(refusal: Refusal) { toasts.show(words.refusal(refusal), kind: :warning) }
+pub fn warn_of(refusal: Refusal) { toasts.show(words.refusal(refusal), kind: :warning) }
 
 // The offer is withdrawn at the next change, so that it can't undo something else.
 action offer_undo(message: Text) {

@@ -7,7 +7,7 @@ import ./rules/credits { Money }
 import ./rules/currencies { has_hundredths }
 import ./rules/outages { NoticeHours, Outage }
 import ./rules/spans { Minute, Month, Span, minutes_a_day }
-import ./rules/statements { Account }
+import ./rules/statements { Account, Statement }
 import ./rules/units { Downtime, Percent }
 
 // All the decimal places that aren't zero, and at least `places` of them.
@@ -45,6 +45,10 @@ pub fn length(clock_minutes: Int) -> Text {
 }
 
 pub fn month(shown: Month) -> Text { "{time.month_names[shown.month - 1]} {shown.year}" }
+
+pub fn date(shown: time.Date) -> Text {
+  "{shown.day} {time.month_names[shown.month - 1]} {shown.year}"
+}
 
 pub fn day(minute: Minute) -> Text {
   date = minute.date()
@@ -104,6 +108,13 @@ pub fn money(amount: Money, currency: Str) -> Text {
 // The same figure with no sign or commas, for a file or a field.
 pub fn plain_money(amount: Money, currency: Str) -> Text {
   if needs_decimals(amount, currency) { "{amount}" } else { "{amount.to_int(:down)}" }
+}
+
+pub fn total_due(statement: Statement) -> Text {
+  owed = statement.accounts.count(account => account.amount > 0)
+  if owed == 0 { return "No credits are due." }
+  total = money(statement.credits_due(), statement.terms.currency)
+  "{total} is due to {owed.with_noun("customer", "customers")}."
 }
 
 // Up to a hundred, only eight, eleven, eighteen and the eighties begin with a vowel's sound.

@@ -49,7 +49,7 @@ view ServiceTerms(terms: Terms) {
       <div><dt>"Currency"</dt><dd>{terms.currency}</dd></div>
     </dl>
     <p class="muted">
-      "Everything here applies to every month, so print any statement that you want to keep before you make a change."
+      "Changes here affect only open months. A closed month keeps the terms, regions, plans and customers that it was closed with."
     </p>
   </section>
 }

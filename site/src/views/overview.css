@@ -1,3 +1,4 @@
+.stamp { margin-top: 0.3rem; font-weight: 600; }
 .allowance { display: grid; }
 .allowance span { color: var(--muted-foreground); }
 .verdict { font: 1.45rem/1.3 var(--serif); }

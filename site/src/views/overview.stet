@@ -14,13 +14,16 @@ pub view Overview(statement: Statement) {
       <div>
         <p class="eyebrow">"Downtime statement · {terms.service}"</p>
         <h1>{words.month(statement.month)}</h1>
+        if statement.stamp is some(stamp) {
+          <p class="stamp">"Issue {stamp.number}, of {words.date(stamp.date)}"</p>
+        }
       </div>
       <p class="allowance">
         <strong>"{words.minutes(statement.allowance)} allowed in each region"</strong>
         <span>"{words.percent(terms.target)} uptime over {statement.days} days, in UTC"</span>
       </p>
     </header>
-    <p class="verdict">"{verdict(statement)} {owing(statement)}"</p>
+    <p class="verdict">"{verdict(statement)} {words.total_due(statement)}"</p>
     <Reckoning statement={statement}/>
     <div class="usage">
       <ul class="gauges">
@@ -44,13 +47,6 @@ fn verdict(statement: Statement) -> Text {
   }
 
   "{locale.list(over)} went over the allowance."
-}
-
-fn owing(statement: Statement) -> Text {
-  owed = statement.accounts.count(account => account.amount > 0)
-  if owed == 0 { return "No credits are due." }
-  total = words.money(statement.credits_due(), statement.terms.currency)
-  "{total} is due to {owed.with_noun("customer", "customers")}."
 }
 
 // Shows how the plain sum of the outages comes down to the honest one.

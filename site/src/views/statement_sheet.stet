@@ -1,16 +1,24 @@
 import ../rules/statements { Statement }
 import ../sheets
 import ./credits_due { CreditsDue }
+import ./issue_bar { ClosedBar, OpenBar }
 import ./itemized { Itemized }
 import ./method { Method }
 import ./overview { Overview }
 
 pub view StatementSheet(statement: Statement) {
-  if statement.regions.is_empty() {
+  if statement.stamp is not none {
+    <ClosedBar/>
+    <Printed statement={statement}/>
+  } else if statement.regions.is_empty() {
     <FirstSteps/>
-    return
+  } else {
+    <OpenBar/>
+    <Printed statement={statement}/>
   }
+}
 
+view Printed(statement: Statement) {
   <div class="sheet">
     <Overview statement={statement}/>
     <CreditsDue statement={statement}/>

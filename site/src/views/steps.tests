@@ -1,4 +1,6 @@
 // Steps that several page tests take.
+import clock { FakeClock }
+import time
 import test_tabs { BrowserTab, css }
 
 // Opens the form for a new outage and fills it in, but doesn't save it.
@@ -26,7 +28,7 @@ pub fn letter_to(tab: BrowserTab, customer: Str) -> Text {
 
 pub fn billing_rows(tab: BrowserTab) -> List<Text> {
   tab.click("Download as CSV")
-  text = tab.downloads()[0].text()
+  text = (tab.downloads().last() else panic("it was just downloaded")).text()
   rows = text.strip_prefix("\u{feff}") else panic("the CSV begins with a byte-order mark")
   rows.lines().map(row => "{row}")
 }
@@ -58,5 +60,42 @@ pub fn expect_credits_to_fit(tab: BrowserTab) {
 pub fn enlarge_halcyon(tab: BrowserTab) {
   change_contract(tab, "Edit Halcyon Bank", "Monthly fee (USD)", "1000000000000")
   change_contract(tab, "Edit Halcyon Bank", "Name", "Halcyon".repeat(8))
+  tab.click("Statement")
+}
+
+// A clock that starts at this time in UTC, such as "2027-01-08T09:00".
+pub fn clock_at(minute: Str) -> FakeClock {
+  FakeClock { ms: (time.parse("{minute}:00Z") else panic("that isn't a time")).ms() }
+}
+
+pub fn close_month(tab: BrowserTab) {
+  tab.click("Statement")
+  tab.click("Close the month")
+  tab.click("Close it")
+}
+
+pub fn withdraw(tab: BrowserTab) {
+  tab.click("Withdraw")
+  tab.click("Withdraw it")
+}
+
+// The number and date of the issue on show, if there is one.
+pub fn stamp(tab: BrowserTab) -> Text? { tab.texts(css(".stamp")).first() }
+
+// All that can leave the page: the statement, the CSV and each letter.
+pub fn everything_issued(tab: BrowserTab) -> List<Text> {
+  tab.click("Statement")
+  rows = billing_rows(tab)
+  letters = rows[1..].map(row => letter_to(tab, row.split(',').list()[1]))
+  tab.texts(css(".sheet")) + rows + letters
+}
+
+pub fn add_region(tab: BrowserTab, name: Str) { change_contract(tab, "Add region", "Name", name) }
+
+pub fn change_outage(tab: BrowserTab, title: Str, field: Str, text: Str) {
+  tab.click("Outages")
+  tab.click("Edit {title}")
+  tab.type(field, text)
+  tab.click("Save")
   tab.click("Statement")
 }

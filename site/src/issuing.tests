@@ -1,0 +1,87 @@
+// Closing a month, and withdrawing an issue.
+import test_tabs { css, open_blank_tab, open_tab, wait }
+import ./views/steps {
+  add_region, change_contract, change_outage, clock_at, close_month, everything_issued, stamp,
+  totals, withdraw,
+}
+
+with test_tabs
+with Clock = clock_at("2027-01-08T09:00")
+
+test "a closed month stays put while the contracts change, until its issue is withdrawn" {
+  tab = open_tab("/")
+  open = everything_issued(tab)
+  tab.click("Close the month")
+  expect tab.has_text(css("dialog"), "$5,775.00 is due to 4 customers.")
+  tab.click("Cancel")
+  expect stamp(tab) is none
+  close_month(tab)
+  expect stamp(tab) == "Issue 1, of 8 January 2027"
+  expect tab.has_text(css(".verdict"), "$5,775.00 is due to 4 customers.")
+  issued = everything_issued(tab)
+  expect issued[1..] == open[1..]
+
+  change_contract(tab, "Edit Halcyon Bank", "Monthly fee (USD)", "24000")
+  tab.click("Remove Nordlicht Energie")
+  change_contract(tab, "Edit US East", "Name", "Virginia")
+  change_contract(tab, "Edit terms", "Notice for maintenance (hours)", "12")
+  change_contract(tab, "Edit terms", "Currency code", "JPY")
+  expect tab.has_text(css(".sheet"), "Changes here affect only open months.")
+  expect everything_issued(tab) == issued and totals(tab)[0] == "72.3 min"
+
+  tab.click("Withdraw")
+  expect tab.has_text(css("dialog"), "for $5,775.00. The page will forget that it was paid.")
+  tab.click("Cancel")
+  expect stamp(tab) is not none
+  withdraw(tab)
+  expect stamp(tab) is none and totals(tab)[0] == "52.3 min"
+  expect tab.is_visible("Virginia went over the allowance. ¥6,325 is due to 3 customers.")
+}
+
+test "a month can be closed once it has ended in UTC, whatever the zone or the months before"
+    with Clock = clock_at("2027-01-31T23:59") {
+  tab = open_blank_tab()
+  tab.set_time_zone(each("Asia/Tokyo", "America/Los_Angeles"))
+  tab.visit("/")
+  tab.click("Next month")
+  tab.click("Close the month")
+  expect tab.is_visible("January 2027 can't be closed until it has ended in UTC.")
+  expect not tab.is_visible("Close it") and stamp(tab) is none
+  wait(1m)
+  close_month(tab)
+  expect stamp(tab) == "Issue 1, of 1 February 2027"
+  tab.click("Previous month")
+  expect stamp(tab) is none and tab.is_visible("Close the month")
+}
+
+test "an issue has the date on which the question was answered"
+    with Clock = clock_at("2027-01-08T23:59") {
+  tab = open_tab("/")
+  tab.click("Close the month")
+  wait(1m)
+  tab.click("Close it")
+  expect stamp(tab) == "Issue 1, of 9 January 2027"
+}
+
+test "a closed month keeps its regions, and its outages' titles" {
+  tab = open_tab("/")
+  add_region(tab, "Canada")
+  close_month(tab)
+  issued = everything_issued(tab)
+  tab.click("Contracts")
+  tab.click("Remove Canada")
+  expect tab.is_visible("It can't be removed while December 2026, which is closed, has it.")
+  change_outage(tab, "Retry storm", "What happened", "Thundering herd")
+  expect everything_issued(tab) == issued and tab.is_visible("Retry storm")
+}
+
+test "starting afresh asks first, and leaves no closed months" {
+  tab = open_tab("/")
+  close_month(tab)
+  tab.click("Start your own")
+  expect tab.has_text(css("dialog"), "Every month's outages and issues will go")
+  tab.click("Replace")
+  add_region(tab, "Global")
+  tab.click("Statement")
+  expect tab.texts(css("h1")) == ["December 2026"] and stamp(tab) is none
+}

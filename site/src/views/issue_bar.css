@@ -1,0 +1,9 @@
+.issue-bar {
+  display: flex;
+  flex-wrap: wrap;
+  gap: 0.5rem 1rem;
+  align-items: center;
+  margin-bottom: 1.75rem;
+}
+
+.issue-bar > p { margin-inline-end: auto; }
