@@ -96,6 +96,12 @@ pub fn ruling(outage: Outage, notice: NoticeHours) -> Text? {
   "Excused: inside its window, with {length(given)} of notice"
 }
 
+// Says that these regions were added after this month was closed, if there are any.
+pub fn left_out(regions: [Text], closed: Month) -> Text? {
+  if regions.is_empty() { return none }
+  "{month(closed)} was closed without {locale.list(regions)}, where this counts for nothing."
+}
+
 // A fee is kept as it was entered, so it may have hundredths in a currency that has none.
 fn needs_decimals(amount: Money, currency: Str) -> Bool {
   has_hundredths(currency) or amount.units % 100 != 0

@@ -6,7 +6,7 @@ import ./closed_months { ClosedMonth, Issue, has_ended }
 import ./contracts { Contracts }
 import ./credits { Fee, Plan }
 import ./outages { NoticeHours, Outage }
-import ./spans { Month }
+import ./spans { Month, Span, span_of }
 import ./statements { Statement }
 import ./units { Name, RegionId, Regions }
 import ./uptime { Target }
@@ -124,12 +124,27 @@ spec fn all_differ(names: [Text]) -> Bool {
   }
 }
 
-pub fn Book.region_names(self, ids: [RegionId]) -> List<Text> {
-  @regions.filter(region => ids.has(region.id)).map(region => region.name)
-}
-
 pub fn Book.closed_month(self, month: Month) -> ClosedMonth? {
   @closed.first_where(it => it.month == month)
+}
+
+// The closed months that have a minute of this span, from the earliest.
+pub fn Book.closed_during(self, span: Span) -> List<ClosedMonth> {
+  @closed
+    .filter(it => span_of(it.month).shared_with(span) is not none)
+    .sorted_by(it => month_id(it.month))
+}
+
+// A closed month judges outages by its own contracts, and an open one by today's.
+pub fn Book.contracts_in(self, month: Month) -> Contracts {
+  @closed_month(month)?.contracts else Contracts(self)
+}
+
+// Those of an outage's regions that count for nothing under these contracts, by today's names.
+pub fn Book.later_regions(self, outage: Outage, contracts: Contracts) -> List<Text> {
+  @regions
+    .filter(it => outage.regions.has(it.id) and not contracts.has_region(it.id))
+    .map(it => it.name)
 }
 
 // The statement of the month that it's open at. For a closed month, that's its latest issue.
@@ -266,7 +281,7 @@ pub fn Book.remove_region(edit self, id: RegionId) {
     identical(self, Book { ..old self, regions: (old @regions).filter(it => it.id != id) })
   }
 
-  if @closed.first_where(it => it.has_region(id)) is some(user) {
+  if @closed.first_where(it => it.contracts.has_region(id)) is some(user) {
     fail Refusal.in_closed_month(user.month)
   }
 

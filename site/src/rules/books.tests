@@ -1,6 +1,6 @@
 import time { YearMonth }
 import ./helpers { at, incident }
-import ./spans { Minute, Span, span_of }
+import ./spans { Minute }
 
 const ada = Customer { id: 1, name: "Ada", plan: 1, fee: 100, regions: [2] }
 

@@ -27,8 +27,6 @@ pub type Issues = List<Issue> where not it.is_empty()
 // Its issues are numbered from 1, in this order.
 pub data ClosedMonth { month: Month, contracts: Contracts, issues: Issues }
 
-pub fn ClosedMonth.has_region(self, id: Int) -> Bool { @contracts.regions.any(it => it.id == id) }
-
 pub fn ClosedMonth.issue(self, number: Int) -> Statement {
   require 1 <= number <= @issues.size
 

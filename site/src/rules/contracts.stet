@@ -2,6 +2,7 @@
 import json { Json }
 import ./books { Book, Customer, Region, Terms, are_distinct, are_known }
 import ./credits { Plan }
+import ./units { RegionId }
 
 pub type Contracts {
   pub readonly terms: Terms,
@@ -25,6 +26,12 @@ pub fn Contracts.new(book: Book) -> Contracts {
   claim identical(result.plans, book.plans) and identical(result.customers, book.customers)
 
   Contracts { terms: book.terms, regions: book.regions, plans: book.plans, customers: book.customers }
+}
+
+pub fn Contracts.has_region(self, id: RegionId) -> Bool { @regions.any(region => region.id == id) }
+
+pub fn Contracts.region_names(self, ids: [RegionId]) -> List<Text> {
+  @regions.filter(region => ids.has(region.id)).map(region => region.name)
 }
 
 pub fn Contracts.plan_of(self, customer: Customer) -> Plan {

@@ -20,7 +20,7 @@ pub view Contracts(book: Book, days: Days) {
       <RegionList regions={book.regions}/>
     </Listing>
     <Listing id="plans" title="Credit plans" adds="Add plan" on.add={editors.open(:plan(new_id()))}>
-      <PlanList plans={book.plans} days={days}/>
+      <PlanList plans={book.plans} days={days} is_closed={book.closed_month(book.month) is not none}/>
     </Listing>
     <Listing
       id="customers"
@@ -79,7 +79,10 @@ view RegionList(regions: [Region]) {
   </ul>
 }
 
-view PlanList(plans: [Plan], days: Days) {
+view PlanList(plans: [Plan], days: Days, is_closed: Bool) {
+  // A closed month has plans of its own.
+  period = if is_closed { "in {days} days" } else { "this month" }
+
   if plans.is_empty() {
     <p class="muted">
       "Add a plan to say what credit is due at each level of uptime. Customers need one."
@@ -97,7 +100,7 @@ view PlanList(plans: [Plan], days: Days) {
             <span>
               "Below {words.percent(level.below)} "
               <small class="note">
-                "over {words.minutes(allowance(level.below, days))} this month "
+                "over {words.minutes(allowance(level.below, days))} {period} "
               </small>
             </span>
             <b>"{words.percent(level.credit)} back"</b>

@@ -49,7 +49,7 @@ fn rows_of(book: Book) -> List<Row> {
   book.customers.map(customer => Row {
     customer,
     plan: contracts.plan_of(customer).name,
-    regions: book.region_names(customer.regions).join(", "),
+    regions: contracts.region_names(customer.regions).join(", "),
     fee: words.money(customer.fee, book.terms.currency),
   })
 }

@@ -2,7 +2,8 @@
 import calls { Edit }
 import editing { Draft }
 import widgets/toasts
-import ../rules/outages { Outage }
+import ../rules/books { Book }
+import ../rules/outages { NoticeHours, Outage }
 import ../rules/spans { Span, span_of }
 import ../rules/units { weigh }
 import ../store
@@ -90,10 +91,27 @@ view Preview(outage: Outage) {
     <span>
       "{words.length(length)} at {words.percent(outage.share)} is {words.minutes(weigh(length, outage.share))} of downtime, before anything is taken off."
     </span>
-    if words.ruling(outage, store.book.terms.notice) is some(ruling) {
-      <strong>"{ruling}."</strong>
+    for ruling in rulings(outage, store.book) { <strong>{ruling}</strong> }
+    for closed in store.book.closed_during(outage.span) key "{closed.month}" {
+      regions = store.book.later_regions(outage, closed.contracts)
+      if words.left_out(regions, closed.month) is some(note) { <strong>{note}</strong> }
     }
   </p>
+}
+
+// The months that maintenance falls in may ask for different notice. Each is named if they
+// disagree.
+fn rulings(outage: Outage, book: Book) -> List<Text> {
+  closed = book.closed_during(outage.span)
+  var judges: List<(Text, NoticeHours)> =
+    closed.map(it => (words.month(it.month), it.contracts.terms.notice))
+  closed_minutes = closed.sum(it => outage.span.shared_with(span_of(it.month))?.minutes() else 0)
+  if closed_minutes < outage.span.minutes() { judges.push(("open months", book.terms.notice)) }
+
+  given = judges.filter_map(((months, notice)) => (months, try words.ruling(outage, notice)))
+  (_, first) = given.first() else return []
+  if given.all(it => it.1 == first) { return ["{first}."] }
+  given.map(((months, ruling)) => "{ruling} ({months}).")
 }
 
 // An outage that's in another month takes the page there, so that it doesn't seem to vanish.

@@ -8,7 +8,7 @@ import ../store
 import ../words
 import ./tables { RowButtons, one_page }
 
-data Row { outage: Outage, minutes: Int, regions: Text, ruling: Text? }
+data Row { outage: Outage, minutes: Int, regions: Text, left_out: Text?, ruling: Text? }
 pub Row is fields.Fields
 
 const columns: List<Column> = [
@@ -37,6 +37,11 @@ pub view OutageList(book: Book) {
         <p class="eyebrow">"Incidents and maintenance"</p><h1>{words.month(book.month)}</h1>
       </div>
     </header>
+    if book.closed_month(book.month) is not none {
+      <p class="muted">
+        "This month is closed, so it judges these by its own contracts. If you change a region's total, its Statement offers a correction."
+      </p>
+    }
     <data_table.Table
       table={@table}
       label="Outages"
@@ -61,7 +66,10 @@ view Cell(row: Row, field: Text) {
     "outage.span.from" => "{words.times(outage.span)}"
     "minutes" => "{words.length(row.minutes)}"
     "outage.share" => "{words.percent(outage.share)}"
-    "regions" => "{row.regions}"
+    "regions" => <div>
+      {row.regions}
+      if row.left_out is some(note) { <small class="note">{note}</small> }
+    </div>
     else => <RowButtons name={outage.title} record={:outage(outage.id)}/>
   }
 }
@@ -80,11 +88,12 @@ view OtherMonths(book: Book) {
 }
 
 fn rows_of(book: Book) -> List<Row> {
-  period = span_of(book.month)
+  (period, contracts) = (span_of(book.month), book.contracts_in(book.month))
   book.outages.filter(it => it.span.shared_with(period) is not none).map(outage => Row {
     outage,
     minutes: outage.span.minutes(),
-    regions: book.region_names(outage.regions).join(", "),
-    ruling: words.ruling(outage, book.terms.notice),
+    regions: contracts.region_names(outage.regions).join(", "),
+    left_out: words.left_out(book.later_regions(outage, contracts), book.month),
+    ruling: words.ruling(outage, contracts.terms.notice),
   })
 }

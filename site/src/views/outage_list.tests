@@ -1,4 +1,5 @@
 import test_tabs { css, open_tab }
+import ./steps { change_contract, close_month, fill_new_year_maintenance }
 
 with test_tabs
 
@@ -49,4 +50,33 @@ test "the offer to undo a removal goes at the next change" {
   expect tab.is_visible("Undo")
   tab.click("Save")
   expect not tab.is_visible("Undo")
+}
+
+test "the list and the form judge an outage by the contracts of each month that it's in" {
+  refused = "Not excused: 23 h 50 min of notice, and 72 h is required"
+  excused = "Excused: inside its window, with 23 h 50 min of notice"
+  left_out = "December 2026 was closed without Canada, where this counts for nothing."
+  tab = open_tab("/")
+  close_month(tab)
+  fill_new_year_maintenance(tab)
+  expect tab.texts(css(".preview strong"))
+    == ["{refused} (December 2026).", "{excused} (open months).", left_out]
+  tab.click("Save")
+  change_contract(tab, "Edit Europe", "Name", "EU")
+  expect tab.texts(css("#plans .level"))[0] == "Below 99.9% over 44.64 min in 31 days 10% back"
+
+  tab.click("Outages")
+  expect tab.texts(css("tbody tr:last-child .note")) == [refused, left_out]
+  expect tab.texts(css("tbody tr:last-child td"))[4].starts_with("Europe")
+  tab.click("Next month")
+  expect tab.texts(css("tbody .note")) == [excused]
+  expect tab.texts(css("tbody td"))[4] == "EU, Canada"
+
+  // It's the outage's own month that judges it, and not the one on show.
+  tab.click("Edit Rollover")
+  tab.type("Ended (UTC)", "2027-01-01T00:00")
+  expect tab.texts(css(".preview strong")) == ["{refused}.", left_out]
+  tab.type("Ended (UTC)", "2027-01-01T00:10")
+  tab.type("Started (UTC)", "2027-01-01T00:00")
+  expect tab.texts(css(".preview strong")) == ["{excused}."]
 }

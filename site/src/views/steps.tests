@@ -99,3 +99,22 @@ pub fn change_outage(tab: BrowserTab, title: Str, field: Str, text: Str) {
   tab.click("Save")
   tab.click("Statement")
 }
+
+// After December is closed: shorter notice, other customers, and maintenance across the new year
+// in Europe and a new region. This leaves its form open.
+pub fn fill_new_year_maintenance(tab: BrowserTab) {
+  change_contract(tab, "Edit terms", "Notice for maintenance (hours)", "12")
+  tab.click("Remove Nordlicht Energie")
+  add_region(tab, "Canada")
+  tab.click("Add customer")
+  tab.type("Name", "Orbit")
+  tab.type("Monthly fee (USD)", "1000")
+  tab.click("Europe")
+  tab.click("Save")
+
+  fill_outage(tab, "Rollover", "2026-12-31T23:50", "2027-01-01T00:10", "100")
+  for box in ["Europe", "Canada", "This was announced maintenance"] { tab.click(box) }
+  tab.type("Window opened (UTC)", "2026-12-31T23:50")
+  tab.type("Window closed (UTC)", "2027-01-01T00:10")
+  tab.type("Customers were told (UTC)", "2026-12-31T00:00")
+}
