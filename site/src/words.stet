@@ -117,7 +117,7 @@ pub fn plain_money(amount: Money, currency: Str) -> Text {
 }
 
 pub fn total_due(statement: Statement) -> Text {
-  owed = statement.accounts.count(account => account.amount > 0)
+  owed = statement.accounts.count(account => account.due() > 0)
   if owed == 0 { return "No credits are due." }
   total = money(statement.credits_due(), statement.terms.currency)
   "{total} is due to {owed.with_noun("customer", "customers")}."
@@ -151,6 +151,7 @@ pub fn refusal(reason: Refusal) -> Text {
     :not_ended(early) => "{month(early)} can't be closed until it has ended in UTC."
     :already_closed => "That month is already closed."
     :not_closed => "That month isn't closed."
+    :nothing_to_correct => "No total differs from the latest issue's."
     :out_of_date => "Another tab has made changes, which are now shown. Check them, and try again."
   }
 }

@@ -2,7 +2,7 @@
 import json { Json }
 import time { Date }
 import unicode
-import ./closed_months { ClosedMonth, Issue, has_ended }
+import ./closed_months { ClosedMonth, Correction, Issue, has_ended }
 import ./contracts { Contracts }
 import ./credits { Fee, Plan }
 import ./outages { NoticeHours, Outage }
@@ -32,6 +32,7 @@ pub type Refusal =
   | not_ended(Month)
   | already_closed
   | not_closed
+  | nothing_to_correct
   | out_of_date
 
 // A saved book or a backup that breaks one of these claims can't be read.
@@ -133,6 +134,11 @@ pub fn Book.closed_during(self, span: Span) -> List<ClosedMonth> {
   @closed
     .filter(it => span_of(it.month).shared_with(span) is not none)
     .sorted_by(it => month_id(it.month))
+}
+
+// One for each closed month in which a total now differs from the latest issue's, from the earliest.
+pub fn Book.corrections(self) -> List<Correction> {
+  @closed.filter_map(it => it.correction(@outages)).sorted_by(it => month_id(it.statement.month))
 }
 
 // A closed month judges outages by its own contracts, and an open one by today's.
@@ -338,6 +344,13 @@ pub fn Book.close_month(edit self, month: Month, today: Date) {
   if @closed.any(it => it.month == month) { fail Refusal.already_closed }
   issue = Issue(today, @outages, month)
   @closed.push(ClosedMonth { month, contracts: Contracts(self), issues: [issue] })
+}
+
+// Records the month's next issue, from the outages as they stand.
+pub fn Book.issue_correction(edit self, month: Month, today: Date) {
+  i = @closed.find_where(it => it.month == month) else fail Refusal.not_closed
+  if @closed[i].correction(@outages) is none { fail Refusal.nothing_to_correct }
+  @closed[i].issues.push(Issue(today, @outages, month))
 }
 
 // Removes the month's latest issue. If that's issue 1, the month is open again.

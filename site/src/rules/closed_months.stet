@@ -2,11 +2,13 @@
 // nothing else in the book can alter them.
 import json { Json }
 import time { Date }
-import ./books { are_distinct }
+import ./books { Region, are_distinct }
 import ./contracts { Contracts }
+import ./ledgers { Ledger }
 import ./outages { Outage }
 import ./spans { Month, span_of }
 import ./statements { Stamp, Statement }
+import ./units { Downtime }
 
 // The month's outages, as they stood on the day that a statement was issued.
 pub type Issue { pub readonly date: Date, pub readonly outages: List<Outage> }
@@ -31,13 +33,50 @@ pub fn ClosedMonth.issue(self, number: Int) -> Statement {
   require 1 <= number <= @issues.size
 
   issue = @issues[number - 1]
-  Statement {
-    ..Statement(@contracts, issue.outages, @month),
-    stamp: Stamp { number, date: issue.date },
+  Statement { ..@after(number - 1, issue.outages), stamp: Stamp { number, date: issue.date } }
+}
+
+// The statement of these outages, once the first `count` issues have gone out.
+fn ClosedMonth.after(self, count: Int, outages: [Outage]) -> Statement {
+  require 0 <= count <= @issues.size
+
+  var statement = Statement(@contracts, outages, @month)
+  for issue in @issues[..count] {
+    earlier = Statement(@contracts, issue.outages, @month)
+
+    // Each issue topped the customer up to its full credit, unless they'd had more already.
+    for i, edit account in statement.accounts {
+      account.issued_before = max(account.issued_before, earlier.accounts[i].amount)
+    }
   }
+
+  statement
 }
 
 pub fn ClosedMonth.latest(self) -> Statement { @issue(@issues.size) }
+
+pub data ChangedTotal { region: Region, was: Downtime, now: Downtime }
+
+// How a month now differs from its latest issue, and the statement that would be issued next.
+pub data Correction { totals: List<ChangedTotal>, statement: Statement }
+
+// There's nothing to correct unless these outages change a region's total.
+pub fn ClosedMonth.correction(self, outages: [Outage]) -> Correction? {
+  issued = @issues[@issues.size - 1].outages
+  totals = @contracts.regions
+    .map(region => ChangedTotal {
+      region,
+      was: @total(issued, region),
+      now: @total(outages, region),
+    })
+    .filter(it => it.was != it.now)
+  if totals.is_empty() { return none }
+  Correction { totals, statement: @after(@issues.size, outages) }
+}
+
+fn ClosedMonth.total(self, outages: [Outage], region: Region) -> Downtime {
+  Ledger(outages, region.id, span_of(@month), @contracts.terms.notice).total
+}
 
 // `today` is in UTC.
 pub fn has_ended(month: Month, today: Date) -> Bool { today > month.last_day() }

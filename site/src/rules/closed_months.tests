@@ -1,7 +1,10 @@
 import json
 import ./books { Book, Customer, Refusal, Region, Terms }
+import ./credits { Money }
 import ./example { example_book }
-import ./helpers { december, incident, january_8, november }
+import ./spans { Minute, Span }
+import ./units { Share }
+import ./helpers { at, december, incident, january_8, november }
 
 fn closed_book() -> Book {
   var book = example_book()
@@ -67,4 +70,132 @@ test "a closed month reads back from its JSON, unless that breaks a rule" {
     (`"issues":`, `"issues":[],"lost":`),
   )
   expect json.try_decode<Book>(open + `"closed":` + closed.replace(good, bad)) is none
+}
+
+fn end_backlog(edit book: Book, end: Str) {
+  backlog = book.outages[10]
+  book.save_outage(Outage { ..backlog, span: Span { ..backlog.span, to: at(end) } })
+}
+
+// What each customer is still owed, and then what each was overpaid.
+fn balances(book: Book) -> (List<Money>, List<Money>) {
+  accounts = book.corrections()[0].statement.accounts
+  (accounts.map(it => it.due()), accounts.map(it => it.overpaid()))
+}
+
+test "a correction pays only what no earlier issue has, and takes nothing back" {
+  nothing: List<Money> = [0, 0, 0, 0, 0, 0]
+  var book = closed_book()
+  expect book.issue_correction(december, january_8) fails Refusal.nothing_to_correct
+  expect book.issue_correction(november, january_8) fails Refusal.not_closed
+  end_backlog(edit book, "27 20:00")
+  expect book.corrections()[0].totals.map(it => (it.was, it.now)) == [(72.3, 74.3), (43.2, 45.2)]
+  expect balances(book) == ([0, 0, 125, 1425, 0, 0], nothing)
+  book.issue_correction(december, january_8)
+  expect book.corrections().is_empty() and book.statement().credits_due() == 1550
+
+  end_backlog(edit book, "27 19:52")
+  expect balances(book) == (nothing, [0, 0, 125, 1425, 0, 0])
+  book.issue_correction(december, january_8)
+  expect book.corrections().is_empty() and book.statement().credits_due() == 0
+
+  book.save_outage(Outage { ..incident(13, "20 01:00", "20 01:50", 100), regions: [2] })
+  expect balances(book) == ([4500, 0, 0, 2375, 0, 0], nothing)
+}
+
+// The generated outages begin in the last two hours of November, so many are in both months.
+type Pick = Int where 0 <= it <= 3
+type Offset = Int where 0 <= it <= 120
+
+type Step =
+  | save(id: Pick, region: Pick, start: Offset, length: Offset, share: Share)
+  | remove(Pick)
+  | reprice(Pick, Offset)
+  | issue(is_december: Bool)
+  | withdraw(is_december: Bool)
+
+// The model is a second book with no closed months, which is copied as a month is closed, and a
+// list of the statements that went out.
+data Modeled { book: Book, issued: List<Statement> }
+
+fn Modeled.next(self, outages: [Outage]) -> Statement {
+  var book = copy @book
+  for outage in @book.outages { book.remove_outage(outage.id) }
+  for outage in outages { book.save_outage(outage) }
+  var statement = book.statement()
+  for i, edit account in statement.accounts {
+    account.issued_before = @issued.sum(it => it.accounts[i].due())
+  }
+
+  Statement { ..statement, stamp: Stamp { number: @issued.size + 1, date: january_8 } }
+}
+
+fn totals_of(statement: Statement) -> List<Downtime> {
+  statement.regions.map(it => it.ledger.total)
+}
+
+test "any run of changes leaves the issues that went out, and pays nobody twice" (
+  steps: List<Step>,
+) {
+  set_time_limit(120s)
+  var book = example_book(), open = example_book()
+  var model = Map<Month, Modeled>()
+  for step in steps {
+    match step {
+      :save(id, region, start, length, share) => {
+        from = Int(at("2026-11-30 22:00")) + start
+        span = Span { from: Minute(from), to: Minute(from + 1 + 2 * length) }
+        outage = Outage { id, title: "Drawn", span, regions: [max(region, 1)], share }
+        book.save_outage(outage)
+        open.save_outage(outage)
+      }
+      :remove(id) => {
+        book.remove_outage(id)
+        open.remove_outage(id)
+      }
+      :reprice(index, fee) => {
+        customer = Customer { ..book.customers[index], fee: Money.units(fee * 1001) }
+        book.save_customer(customer)
+        open.save_customer(customer)
+      }
+      :issue(is_december) => {
+        month = if is_december { december } else { november }
+        edit modeled =
+          model.get_or_insert(month, Modeled { book: open.opened_at(month), issued: [] })
+        next = modeled.next(open.outages)
+        if modeled.issued.last().map(totals_of) == totals_of(next) {
+          expect book.issue_correction(month, january_8) fails Refusal.nothing_to_correct
+        } else if modeled.issued.is_empty() {
+          book.close_month(month, january_8)
+          modeled.issued.push(next)
+        } else {
+          expect book.corrections().any(it => it.statement == Statement { ..next, stamp: none })
+          book.issue_correction(month, january_8)
+          modeled.issued.push(next)
+        }
+      }
+      :withdraw(is_december) => {
+        month = if is_december { december } else { november }
+        edit modeled = model.get(month) else continue
+        book.withdraw_issue(month)
+        _ = modeled.issued.pop()
+        model.retain((_, it) => not it.issued.is_empty())
+      }
+    }
+  }
+
+  for month in [november, december] {
+    closed = book.closed_month(month) else {
+      expect not model.has(month)
+        and book.opened_at(month).statement() == open.opened_at(month).statement()
+      continue
+    }
+
+    issued = List.filled_by(closed.issues.size, i => closed.issue(i + 1))
+    expect model.get(month)?.issued == issued
+    for i, customer in closed.contracts.customers {
+      paid = issued.sum(it => it.accounts[i].due())
+      expect issued.map(it => it.accounts[i].amount).max() == paid and paid <= customer.fee
+    }
+  }
 }

@@ -21,7 +21,14 @@ pub data Account {
   amount: Money,
   reached: Margin?,
   next: Margin?,
+  // `amount` is the credit in full. In a correction, the month's earlier issues gave them this.
+  issued_before: Money = 0,
 }
+
+// A credit is never taken back, so this isn't below zero.
+pub fn Account.due(self) -> Money { max(@amount - @issued_before, 0) }
+
+pub fn Account.overpaid(self) -> Money { max(@issued_before - @amount, 0) }
 
 // A level, and how far the downtime was from that level's allowance.
 pub data Margin { level: Level, distance: Downtime }
@@ -76,6 +83,9 @@ pub fn Statement.new(contracts: Contracts, outages: [Outage], month: Month) -> S
     has_true_level(account, result.days) and has_true_next_level(account, result.days)
   }
 
+  // Each credit is due in full.
+  claim every account in result.accounts { account.due() == account.amount }
+
   claim result.terms == contracts.terms and result.month == month
 
   terms = contracts.terms
@@ -93,6 +103,7 @@ fn settle(customer: Customer, contracts: Contracts, regions: [RegionTotal], days
   claim is_paid_by_plan(result, contracts.plans, days)
   claim is_payable(result.amount, customer.fee, result.credit, contracts.terms.currency)
   claim has_true_level(result, days) and has_true_next_level(result, days)
+  claim result.issued_before == 0
 
   plan = contracts.plan_of(customer)
   worst = regions.filter(it => customer.regions.has(it.region.id)).max_by(it => it.ledger.total)
@@ -152,10 +163,12 @@ spec fn has_true_next_level(account: Account, days: Days) -> Bool {
 }
 
 pub fn Statement.credits_due(self) -> Money {
-  claim result.units == @accounts.sum(account => account.amount.units)
+  claim result.units == @accounts.sum(account => account.due().units)
 
-  @accounts.sum(account => account.amount)
+  @accounts.sum(account => account.due())
 }
+
+pub fn Statement.is_correction(self) -> Bool { @stamp is some(stamp) and stamp.number > 1 }
 
 pub fn Statement.is_over(self, total: RegionTotal) -> Bool { total.ledger.total > @allowance }
 
