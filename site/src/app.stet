@@ -39,7 +39,7 @@ view Page() {
       <Banners/>
       <tabs.Panel id="sheets">
         match sheets.shown {
-          :statement => <StatementSheet statement={store.statement}/>
+          :statement => <StatementSheet statement={store.statement} closed={store.book.closed_month(store.book.month)}/>
           :outages => <OutageList book={store.book}/>
           :contracts => <Contracts book={store.book} days={store.statement.days}/>
         }

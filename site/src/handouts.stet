@@ -42,11 +42,28 @@ fn letter_line(item: Item) -> Text {
 }
 
 fn outcome(account: Account, currency: Str) -> Text {
+  (entitled, due) = (entitlement(account, currency), words.money(account.due(), currency))
+  if account.issued_before > 0 {
+    rest = if account.due() > 0 { "are due a further {due}" } else { "nothing further is due" }
+    return "{entitled} You have been credited {words.money(account.issued_before, currency)}, and {rest}."
+  }
+
+  if account.reached is none { entitled } else { "{entitled} You are due {due}." }
+}
+
+fn entitlement(account: Account, currency: Str) -> Text {
   plan = account.plan.name
   reached = account.reached else return "No credit is due under your {plan} plan."
-  (fee, amount) =
-    (words.money(account.customer.fee, currency), words.money(account.amount, currency))
-  "Uptime was below {words.percent(reached.level.below)}, so your {plan} plan credits {words.percent(account.credit)} of your {fee} fee. You are due {amount}."
+  fee = words.money(account.customer.fee, currency)
+  "Uptime was below {words.percent(reached.level.below)}, so your {plan} plan credits {words.percent(account.credit)} of your {fee} fee."
+}
+
+pub fn csv_name(statement: Statement) -> Text {
+  if statement.stamp is some(stamp) and statement.is_correction() {
+    return "credits-{statement.month}-issue-{stamp.number}.csv"
+  }
+
+  "credits-{statement.month}.csv"
 }
 
 pub fn credits_csv(statement: Statement) -> Text {
@@ -65,7 +82,7 @@ pub fn credits_csv(statement: Statement) -> Text {
       "{uptime_after(account.downtime, statement.days)}",
       "{account.customer.fee}",
       "{account.credit}",
-      words.plain_money(account.amount, statement.terms.currency),
+      words.plain_money(account.due(), statement.terms.currency),
       statement.terms.currency,
     ])
   }

@@ -4,7 +4,7 @@ import ./credits { Money }
 import ./example { example_book }
 import ./spans { Minute, Span }
 import ./units { Share }
-import ./helpers { at, december, incident, january_8, november }
+import ./helpers { at, december, end_backlog, incident, january_8, november }
 
 fn closed_book() -> Book {
   var book = example_book()
@@ -70,11 +70,6 @@ test "a closed month reads back from its JSON, unless that breaks a rule" {
     (`"issues":`, `"issues":[],"lost":`),
   )
   expect json.try_decode<Book>(open + `"closed":` + closed.replace(good, bad)) is none
-}
-
-fn end_backlog(edit book: Book, end: Str) {
-  backlog = book.outages[10]
-  book.save_outage(Outage { ..backlog, span: Span { ..backlog.span, to: at(end) } })
 }
 
 // What each customer is still owed, and then what each was overpaid.

@@ -1,5 +1,6 @@
 // Short ways for a test to write its data.
 import time { Date, YearMonth }
+import ./books { Book }
 import ./outages { Announcement, Outage }
 import ./spans { Minute, Month, Span }
 import ./units { Share }
@@ -24,3 +25,9 @@ pub fn announced(outage: Outage, window: Span, sent: Str) -> Outage {
 pub const november: Month = YearMonth { year: 2026, month: 11 }
 pub const december: Month = YearMonth { year: 2026, month: 12 }
 pub const january_8 = Date { year: 2027, month: 1, day: 8 }
+
+// Moves the end of the example's "Queue backlog".
+pub fn end_backlog(edit book: Book, end: Str) {
+  backlog = book.outages[10]
+  book.save_outage(Outage { ..backlog, span: Span { ..backlog.span, to: at(end) } })
+}

@@ -1,7 +1,7 @@
 section :global(td.due) { font-weight: 700; }
 
 /* The words give way, so that the sums and the letter buttons stay in sight. */
-section :global(td.wrap) { min-width: 0; overflow-wrap: anywhere; }
+section :global(td.wrap) { min-width: 5.25rem; overflow-wrap: anywhere; }
 section :global(th) { white-space: normal; }
 
 /* The bar runs from the level that was reached to the next, which is the post at its end. */

@@ -21,6 +21,8 @@ data Row {
   progress: F64? = none,
   credit: Text = "",
   reason: Text = "",
+  in_full: Text = "",
+  issued_before: Text = "",
   amount: Text,
 }
 
@@ -31,6 +33,7 @@ const columns: List<Column> = [
   column("uptime", "Worst uptime", sortable: false, cell_class: "wrap"),
   column("credit", "Credit", sortable: false, cell_class: "wrap"),
   column("closeness", "Next level", sortable: false, cell_class: "wrap"),
+  column("in_full", "Full credit", sortable: false, numeric: true, cell_class: "wrap"),
   column("amount", "Due", sortable: false, numeric: true, cell_class: "due"),
   actions_column("Letter"),
 ]
@@ -39,10 +42,12 @@ const columns: List<Column> = [
 var addressee: Int? = none
 
 pub view CreditsDue(statement: Statement) {
-  live table = data_table.table(rows_of(statement), row_key, columns, one_page)
+  // Only in a correction can the full credit differ from what's due.
+  live shown = columns.filter(it => it.field != "in_full" or statement.is_correction())
+  live table = data_table.table(rows_of(statement), row_key, @shown, one_page)
 
   fn download() {
-    Files.download(File([handouts.credits_csv(statement)], "credits-{statement.month}.csv"))
+    Files.download(File([handouts.credits_csv(statement)], handouts.csv_name(statement)))
   }
 
   <section class="part" id="credits">
@@ -72,6 +77,10 @@ view Cell(row: Row, field: Text) {
     "name" => <div>{row.name}<small class="note">{row.contract}</small></div>
     "amount" => "{row.amount}"
     _ if row.customer is none => {}
+    "in_full" => <div>
+      <span class="in-full">{row.in_full}</span>
+      <small class="note before">"{row.issued_before} issued before"</small>
+    </div>
     "uptime" => <div>{row.uptime}<small class="note">{row.region}</small></div>
     "credit" => <div>{row.credit}<small class="note">{row.reason}</small></div>
     "actions" => <button
@@ -116,7 +125,9 @@ fn row_of(account: Account, statement: Statement) -> Row {
     reason: account.reached.map(
       it => "Missed {words.percent(it.level.below)} by {words.minutes(it.distance)}"
     ) else "",
-    amount: words.money(account.amount, currency),
+    in_full: words.money(account.amount, currency),
+    issued_before: words.money(account.issued_before, currency),
+    amount: words.money(account.due(), currency),
   }
 }
 

@@ -7,3 +7,4 @@
 }
 
 .issue-bar > p { margin-inline-end: auto; }
+.segmented { flex-wrap: wrap; height: auto; }

@@ -9,9 +9,23 @@ pub view OpenBar() {
   </div>
 }
 
-pub view ClosedBar() {
+pub view ClosedBar(count: Int, edit shown: Int) {
   <div class="issue-bar screen-only">
-    <p class="muted">"This month is closed."</p>
-    <button on.click={issuing.withdraw()}>"Withdraw"</button>
+    <p class="muted">
+      "This month is closed."
+      if @shown < count { " You're looking at an earlier issue." }
+    </p>
+    if count > 1 {
+      <div class="segmented" role="group" aria-label="Issues">
+        for number in 1..=count {
+          <button aria-pressed={number == @shown} on.click={@shown = number}>
+            "Issue {number}"
+          </button>
+        }
+      </div>
+    }
+    <button on.click={issuing.withdraw()}>
+      if @shown == count { "Withdraw" } else { "Withdraw issue {count}" }
+    </button>
   </div>
 }

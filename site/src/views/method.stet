@@ -2,7 +2,7 @@ import ../rules/books { Terms }
 import ../rules/currencies { has_hundredths }
 
 // The statement's small print, so that a reader who has only the paper can check it.
-pub view Method(terms: Terms) {
+pub view Method(terms: Terms, is_correction: Bool) {
   <section class="part">
     <header><h2>"How this is counted"</h2></header>
     <dl>
@@ -21,6 +21,11 @@ pub view Method(terms: Terms) {
           " A credit is a whole number of {terms.currency}, and is rounded down if it would otherwise be more than the fee."
         }
       </Rule>
+      if is_correction {
+        <Rule name="Corrections">
+          "Only the part of a credit that this month's earlier issues didn't give is due. A credit is never taken back, or set against another customer or month."
+        </Rule>
+      }
     </dl>
   </section>
 }

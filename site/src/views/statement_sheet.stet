@@ -1,3 +1,4 @@
+import ../rules/closed_months { ClosedMonth }
 import ../rules/statements { Statement }
 import ../sheets
 import ./credits_due { CreditsDue }
@@ -6,16 +7,24 @@ import ./itemized { Itemized }
 import ./method { Method }
 import ./overview { Overview }
 
-pub view StatementSheet(statement: Statement) {
-  if statement.stamp is not none {
-    <ClosedBar/>
-    <Printed statement={statement}/>
+pub view StatementSheet(statement: Statement, closed: ClosedMonth?) {
+  if closed is some(month) {
+    // The latest issue is shown again whenever there's a new latest.
+    <Issues key="{month.month}/{month.issues.size}" closed={month}/>
   } else if statement.regions.is_empty() {
     <FirstSteps/>
   } else {
     <OpenBar/>
     <Printed statement={statement}/>
   }
+}
+
+view Issues(closed: ClosedMonth) {
+  var number = closed.issues.size
+  live statement = closed.issue(@number)
+
+  <ClosedBar count={closed.issues.size} shown={edit @number}/>
+  <Printed statement={@statement}/>
 }
 
 view Printed(statement: Statement) {
@@ -25,7 +34,7 @@ view Printed(statement: Statement) {
     for total in statement.regions key total.region.id {
       <Itemized statement={statement} total={total}/>
     }
-    <Method terms={statement.terms}/>
+    <Method terms={statement.terms} is_correction={statement.is_correction()}/>
   </div>
 }
 

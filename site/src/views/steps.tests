@@ -1,7 +1,9 @@
 // Steps that several page tests take.
 import clock { FakeClock }
+import json
 import time
-import test_tabs { BrowserTab, css }
+import test_tabs { BrowserTab, css, open_tab }
+import ../rules/books { Book }
 
 // Opens the form for a new outage and fills it in, but doesn't save it.
 pub fn fill_outage(tab: BrowserTab, title: Str, from: Str, to: Str, percent: Str) {
@@ -117,4 +119,10 @@ pub fn fill_new_year_maintenance(tab: BrowserTab) {
   tab.type("Window opened (UTC)", "2026-12-31T23:50")
   tab.type("Window closed (UTC)", "2027-01-01T00:10")
   tab.type("Customers were told (UTC)", "2026-12-31T00:00")
+}
+
+pub fn open_book(book: Book) -> BrowserTab {
+  tab = open_tab("/")
+  tab.store(:unsent, "book", json.encode(book))
+  tab
 }
