@@ -8,6 +8,7 @@ import ./sheets { Sheet }
 import ./store
 import ./views/banners { Banners }
 import ./views/contracts { Contracts }
+import ./views/corrections { CorrectionNotices }
 import ./views/editors { OpenEditor, new_id }
 import ./views/outage_list { OutageList }
 import ./views/statement_sheet { StatementSheet }
@@ -39,7 +40,10 @@ view Page() {
       <Banners/>
       <tabs.Panel id="sheets">
         match sheets.shown {
-          :statement => <StatementSheet statement={store.statement} closed={store.book.closed_month(store.book.month)}/>
+          :statement => {
+            <CorrectionNotices corrections={store.corrections} shown={store.book.month}/>
+            <StatementSheet statement={store.statement} closed={store.book.closed_month(store.book.month)}/>
+          }
           :outages => <OutageList book={store.book}/>
           :contracts => <Contracts book={store.book} days={store.statement.days}/>
         }

@@ -1,4 +1,4 @@
-// Closes the month on show, or withdraws its latest issue. Each asks first.
+// Closes the month on show, corrects it, or withdraws its latest issue. Each asks first.
 import time { Date }
 import widgets/dialog
 import ./rules/books { Book, Refusal }
@@ -19,6 +19,26 @@ pub action close_month() {
   if not await dialog.confirm("Close {month}?", detail: detail, accept: "Close it") { return }
   date = today()
   change_as_seen(seen, "Closed {month}.", book => book.close_month(book.month, date))
+}
+
+pub action issue_correction() {
+  skip if running
+
+  seen = copy store.book
+  closed = seen.closed_month(seen.month) else return
+  correction = closed.correction(seen.outages) else return
+  (month, number) = (words.month(seen.month), closed.issues.size + 1)
+  detail = "{words.still_owed(correction.statement)} This is recorded as issue {number}, from the outages as they stand."
+  if not await dialog.confirm(
+    "Issue a correction for {month}?",
+    detail: detail,
+    accept: "Issue it",
+  ) {
+    return
+  }
+
+  date = today()
+  change_as_seen(seen, "Corrected {month}.", book => book.issue_correction(book.month, date))
 }
 
 pub action withdraw() {

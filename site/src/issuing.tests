@@ -1,8 +1,8 @@
 // Closing a month, and withdrawing an issue.
 import test_tabs { css, open_blank_tab, open_tab, wait }
 import ./views/steps {
-  add_region, change_contract, change_outage, clock_at, close_month, everything_issued, stamp,
-  totals, withdraw,
+  add_region, change_contract, change_outage, clock_at, close_month, everything_issued, notices,
+  stamp, totals, withdraw,
 }
 
 with test_tabs
@@ -28,6 +28,7 @@ test "a closed month stays put while the contracts change, until its issue is wi
   change_contract(tab, "Edit terms", "Currency code", "JPY")
   expect tab.has_text(css(".sheet"), "Changes here affect only open months.")
   expect everything_issued(tab) == issued and totals(tab)[0] == "72.3 min"
+  expect notices(tab).is_empty() and not tab.is_visible("Issue a correction")
 
   tab.click("Withdraw")
   expect tab.has_text(css("dialog"), "for $5,775.00. The page will forget that it was paid.")
@@ -73,6 +74,7 @@ test "a closed month keeps its regions, and its outages' titles" {
   expect tab.is_visible("It can't be removed while December 2026, which is closed, has it.")
   change_outage(tab, "Retry storm", "What happened", "Thundering herd")
   expect everything_issued(tab) == issued and tab.is_visible("Retry storm")
+  expect notices(tab).is_empty() and not tab.is_visible("Issue a correction")
 }
 
 test "starting afresh asks first, and leaves no closed months" {

@@ -34,6 +34,7 @@ pub live is_unreadable = @saved.is_unreadable
 pub live has_unreadable_text = @is_unreadable or @set_aside.found is not none
 pub live is_stored = not @saved.has_failed
 pub live statement = @book.statement()
+pub live corrections = @saved.value.corrections()
 
 fn read_as_is(text: Str) -> Text? { text }
 

@@ -123,6 +123,12 @@ pub fn total_due(statement: Statement) -> Text {
   "{total} is due to {owed.with_noun("customer", "customers")}."
 }
 
+pub fn still_owed(correction: Statement) -> Text {
+  total = correction.credits_due()
+  if total == 0 { return "Nothing is still owed." }
+  "{money(total, correction.terms.currency)} is still owed."
+}
+
 // Up to a hundred, only eight, eleven, eighteen and the eighties begin with a vowel's sound.
 fn a_credit_of(share: Percent) -> Text {
   article = if share.to_int(:down) is 8 | 11 | 18 | 80..=89 { "an" } else { "a" }

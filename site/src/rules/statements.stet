@@ -168,6 +168,12 @@ pub fn Statement.credits_due(self) -> Money {
   @accounts.sum(account => account.due())
 }
 
+pub fn Statement.overpaid(self) -> Money {
+  claim result.units == @accounts.sum(account => account.overpaid().units)
+
+  @accounts.sum(account => account.overpaid())
+}
+
 pub fn Statement.is_correction(self) -> Bool { @stamp is some(stamp) and stamp.number > 1 }
 
 pub fn Statement.is_over(self, total: RegionTotal) -> Bool { total.ledger.total > @allowance }

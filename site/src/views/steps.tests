@@ -76,6 +76,14 @@ pub fn close_month(tab: BrowserTab) {
   tab.click("Close it")
 }
 
+pub fn issue_correction(tab: BrowserTab) {
+  tab.click("Issue a correction")
+  tab.click("Issue it")
+}
+
+// The lines of the notices above the statement.
+pub fn notices(tab: BrowserTab) -> List<Text> { tab.texts(css(".elsewhere, .differences li, .differences p")) }
+
 pub fn withdraw(tab: BrowserTab) {
   tab.click("Withdraw")
   tab.click("Withdraw it")
