@@ -1,5 +1,13 @@
-import test_tabs { BrowserTab, css, open_tab }
-import ./views/steps { change_contract, fill_outage, totals }
+import test_tabs { BrowserTab, becomes_true, css, open_tab }
+import ./rules/books { Customer, Region }
+import ./rules/credits { Plan }
+import ./rules/helpers { january_8 }
+import ./rules/outages { Announcement, Outage }
+import ./rules/spans { Minute, Span, span_of }
+import ./views/steps {
+  change_contract, change_outage, close_month, everything_issued, fill_outage, issue_correction,
+  notices, stamp, totals, withdraw,
+}
 
 with test_tabs
 
@@ -160,4 +168,94 @@ test "a saved book that repeats a name still opens, so that one can be renamed o
     tab.click("Statement")
     expect tab.has_text(css(".verdict"), "$5,775.00 is due to 4 customers.")
   }
+}
+
+test "a backup brings back every issue as it was" {
+  set_time_limit(120s)
+  tab = open_tab("/")
+  close_month(tab)
+  first = everything_issued(tab)
+  change_outage(tab, "Queue backlog", "Ended (UTC)", "2026-12-27T20:00")
+  issue_correction(tab)
+  second = everything_issued(tab)
+  tab.click("More")
+  tab.click("Download a backup")
+  backup = tab.downloads().last() else panic("it was just downloaded")
+  tab.click("Start your own")
+  tab.click("Replace")
+  drop_backup(tab, backup.body)
+  tab.click("Replace")
+  expect everything_issued(tab) == second
+  withdraw(tab)
+  expect everything_issued(tab) == first and notices(tab).has("$1,550.00 is still owed.")
+}
+
+test "a book or a backup from before months could be closed has them all open" {
+  earlier = json.encode(example_book()).replace(`,"closed":[]`, "").replace("Europe", "EU")
+  expect not earlier.contains("closed")
+  tab = open_tab("/")
+  close_month(tab)
+  if each(false, true) {
+    tab.store(:unsent, "book", earlier)
+    tab.reload()
+  } else {
+    drop_backup(tab, earlier)
+    tab.click("Replace")
+  }
+
+  expect stamp(tab) is none and tab.is_visible("Close the month") and tab.is_visible("EU")
+}
+
+// 200 customers and 36 closed months, each with 20 outages and one correction. The ids are as long
+// as those that the page gives.
+fn three_years() -> Book {
+  first_id = 1 << 49
+  var book = Book(example_book().terms, example_book().month)
+  regions = List.filled_by(6, i => first_id + i)
+  for id in regions {
+    book.save_region(Region { id, name: "Region {id - first_id}" })
+  }
+
+  book.save_plan(Plan { ..example_book().plans[1], id: first_id })
+  for i in 0..200 {
+    name = "Customer {i} International Holdings"
+    book.save_customer(Customer { id: first_id + i, name, plan: first_id, fee: 10_000, regions })
+  }
+
+  for back in 0..36 {
+    month =
+      Month.of(book.month.plus_months(-back) else panic("it's in range")) else panic("so is this")
+    outages = List.filled_by(20, i => {
+      from = Int(span_of(month).from) + i * 1440
+      span = Span { from: Minute(from), to: Minute(from + 2) }
+      Outage {
+        id: first_id + back * 20 + i,
+        title: "Elevated errors after a late-notice change, {i}",
+        span,
+        regions,
+        share: 100,
+        announcement: Announcement { window: span, sent: span.from },
+      }
+    })
+
+    for outage in outages { book.save_outage(outage) }
+    book.close_month(month, january_8)
+    span = Span { ..outages[0].span, to: Minute(Int(outages[0].span.to) + 10) }
+    book.save_outage(Outage { ..outages[0], span })
+    book.issue_correction(month, january_8)
+  }
+
+  book
+}
+
+test "three years of closed months with 200 customers are saved, and open again" {
+  set_time_limit(240s)
+  tab = open_tab("/")
+  drop_backup(tab, json.encode(three_years()))
+  expect becomes_true(10s, () => stamp(tab) is not none)
+  tab.reload()
+
+  // Each customer had 10% for 40 minutes, and the correction's 50 minutes make that 25%.
+  expect stamp(tab) == "Issue 2, of 8 January 2027" and notices(tab).is_empty()
+  expect tab.has_text(css(".verdict"), "$300,000.00 is due to 200 customers.")
 }

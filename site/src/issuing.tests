@@ -1,8 +1,8 @@
-// Closing a month, and withdrawing an issue.
-import test_tabs { css, open_blank_tab, open_tab, wait }
+// Closing a month and withdrawing an issue, and how issues go with Undo and other tabs.
+import test_tabs { BrowserTab, css, open_blank_tab, open_tab, wait }
 import ./views/steps {
-  add_region, change_contract, change_outage, clock_at, close_month, everything_issued, notices,
-  stamp, totals, withdraw,
+  add_region, change_contract, change_outage, clock_at, close_month, everything_issued,
+  issue_correction, notices, stamp, totals, withdraw,
 }
 
 with test_tabs
@@ -86,4 +86,81 @@ test "starting afresh asks first, and leaves no closed months" {
   add_region(tab, "Global")
   tab.click("Statement")
   expect tab.texts(css("h1")) == ["December 2026"] and stamp(tab) is none
+}
+
+// December is closed, and $1,550.00 is still owed for it.
+fn open_owing() -> BrowserTab {
+  tab = open_tab("/")
+  close_month(tab)
+  change_outage(tab, "Queue backlog", "Ended (UTC)", "2026-12-27T20:00")
+  tab
+}
+
+fn total(tab: BrowserTab) -> Text? { tab.texts(css("td.due")).last() }
+
+test "closing, correcting and withdrawing can each be undone and redone" {
+  tab = open_owing()
+  issue_correction(tab)
+  withdraw(tab)
+  tab.click("Undo the last change")
+  expect stamp(tab) == "Issue 2, of 8 January 2027"
+  tab.click("Undo the last change")
+  expect stamp(tab) == "Issue 1, of 8 January 2027" and notices(tab).has("$1,550.00 is still owed.")
+  for _ in 0..2 { tab.click("Undo the last change") }
+  expect stamp(tab) is none
+
+  // What's redone keeps the date that it was issued on.
+  wait(24h)
+  for _ in 0..3 { tab.click("Redo the change") }
+  expect stamp(tab) == "Issue 2, of 8 January 2027" and total(tab) == "$1,550.00"
+  tab.click("Redo the change")
+  expect stamp(tab) == "Issue 1, of 8 January 2027"
+}
+
+const try_again = "Another tab has made changes, which are now shown. Check them, and try again."
+
+test "a correction that's confirmed in two tabs is issued once" {
+  (first, second) = (open_owing(), open_tab("/"))
+  for tab in [first, second] { tab.click("Issue a correction") }
+  for tab in [first, second] { tab.click("Issue it") }
+  expect second.is_visible(try_again)
+  for tab in [first, second] {
+    expect tab.texts(css(".segmented button")) == ["Issue 1", "Issue 2"]
+      and total(tab) == "$1,550.00"
+    tab.click("Issue 1")
+    expect total(tab) == "$5,775.00"
+  }
+}
+
+test "a yes does nothing once another tab has changed what was asked about" {
+  (first, second) = (open_owing(), open_tab("/"))
+  answer = match each(0..4) {
+    0 => {
+      withdraw(first)
+      first.click("Close the month")
+      change_contract(second, "Edit Halcyon Bank", "Monthly fee (USD)", "24000")
+      "Close it"
+    }
+    1 => {
+      first.click("Issue a correction")
+      change_outage(second, "Queue backlog", "Ended (UTC)", "2026-12-27T23:00")
+      "Issue it"
+    }
+    2 => {
+      first.click("Withdraw")
+      issue_correction(second)
+      "Withdraw it"
+    }
+    else => {
+      // The latest issue is issue 1 again, but it's another one.
+      first.click("Withdraw")
+      withdraw(second)
+      close_month(second)
+      "Withdraw it"
+    }
+  }
+
+  stored = second.stored(:unsent, "book")
+  first.click(answer)
+  expect first.is_visible(try_again) and first.stored(:unsent, "book") == stored
 }

@@ -2,7 +2,7 @@
 import json
 import test_tabs { BrowserTab, css, open_tab }
 import ./rules/example { example_book }
-import ./views/steps { errors, fill_outage, totals }
+import ./views/steps { close_month, errors, fill_outage, totals }
 
 with test_tabs
 
@@ -11,7 +11,19 @@ fn stored_book(tab: BrowserTab) -> Text {
 }
 
 // Each way that the page writes to the book.
-type Change = outage | region | plan | customer | terms | removal | replacement | undoing | redoing
+type Change =
+  | outage
+  | region
+  | plan
+  | customer
+  | terms
+  | removal
+  | replacement
+  | undoing
+  | redoing
+  | closing
+  | correcting
+  | withdrawing
 
 // Takes all of a change's steps but the last, and returns the button that's left to press.
 fn begin(tab: BrowserTab, kind: Change) -> Str {
@@ -35,7 +47,24 @@ fn begin(tab: BrowserTab, kind: Change) -> Str {
       tab.click(begin(tab, :undoing))
       "Redo the change"
     }
+    :closing => ask(tab, "Close the month", "Close it")
+    :correcting => {
+      close_month(tab)
+      tab.click("Outages")
+      tab.click("Remove Retry storm")
+      ask(tab, "Issue a correction", "Issue it")
+    }
+    :withdrawing => {
+      close_month(tab)
+      ask(tab, "Withdraw", "Withdraw it")
+    }
   }
+}
+
+fn ask(tab: BrowserTab, opener: Str, answer: Str) -> Str {
+  tab.click("Statement")
+  tab.click(opener)
+  answer
 }
 
 fn rename(tab: BrowserTab, opener: Str, field: Str) -> Str {
