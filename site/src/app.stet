@@ -42,7 +42,10 @@ view Page() {
         match sheets.shown {
           :statement => {
             <CorrectionNotices corrections={store.corrections} shown={store.book.month}/>
-            <StatementSheet statement={store.statement} closed={store.book.closed_month(store.book.month)}/>
+            <StatementSheet
+              statement={store.statement}
+              closed={store.book.closed_month(store.book.month)}
+            />
           }
           :outages => <OutageList book={store.book}/>
           :contracts => <Contracts book={store.book} days={store.statement.days}/>

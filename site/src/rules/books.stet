@@ -2,7 +2,7 @@
 import json { Json }
 import time { Date }
 import unicode
-import ./closed_months { ClosedMonth, Correction, Issue, has_ended }
+import ./closed_months { ClosedMonth, Correction, Issue, has_ended, is_record_of }
 import ./contracts { Contracts }
 import ./credits { Fee, Plan }
 import ./outages { NoticeHours, Outage }
@@ -58,10 +58,16 @@ pub type Book {
     and are_distinct(@outages.map(it => it.id))
     and are_distinct(@plans.map(it => it.id))
     and are_distinct(@customers.map(it => it.id))
-  // No month is closed twice, and an outage can still be entered in each region that one has.
+  // No month is closed twice.
   // allow(slow-guard): There are twelve months a year.
-  claim are_distinct(@closed.map(it => month_id(it.month)))
-    and @closed.all(closed => are_known(closed.contracts.regions.map(it => it.id), @regions))
+  claim every i in 0..@closed.size {
+    every j in 0..i { @closed[i].month != @closed[j].month }
+  }
+  // An outage can still be entered in each region that a closed month has.
+  // allow(slow-guard): A service has few regions.
+  claim every closed in @closed {
+    every region in closed.contracts.regions { @regions.any(it => it.id == region.id) }
+  }
 
 pub Book is Json
 
@@ -83,8 +89,6 @@ pub fn are_distinct(ids: [Int]) -> Bool {
     every j in 0..i { ids[i] != ids[j] }
   }
 }
-
-fn month_id(month: Month) -> Int { month.year * 12 + month.month }
 
 fn is_same_name(a: Str, b: Str) -> Bool { unicode.name_key(a) == unicode.name_key(b) }
 
@@ -126,6 +130,9 @@ spec fn all_differ(names: [Text]) -> Bool {
 }
 
 pub fn Book.closed_month(self, month: Month) -> ClosedMonth? {
+  claim (result is none) == @closed.all(it => it.month != month)
+  claim every it in @closed { it.month != month or identical(result, some(it)) }
+
   @closed.first_where(it => it.month == month)
 }
 
@@ -133,16 +140,22 @@ pub fn Book.closed_month(self, month: Month) -> ClosedMonth? {
 pub fn Book.closed_during(self, span: Span) -> List<ClosedMonth> {
   @closed
     .filter(it => span_of(it.month).shared_with(span) is not none)
-    .sorted_by(it => month_id(it.month))
+    .sorted_by(it => it.month.first_day())
 }
 
-// One for each closed month in which a total now differs from the latest issue's, from the earliest.
+// One for each closed month in which a total now differs from the latest issue's, from the
+// earliest.
 pub fn Book.corrections(self) -> List<Correction> {
-  @closed.filter_map(it => it.correction(@outages)).sorted_by(it => month_id(it.statement.month))
+  claim is_permutation(result, @closed.filter_map(it => it.correction(@outages)))
+
+  @closed.filter_map(it => it.correction(@outages)).sorted_by(it => it.statement.month.first_day())
 }
 
 // A closed month judges outages by its own contracts, and an open one by today's.
 pub fn Book.contracts_in(self, month: Month) -> Contracts {
+  claim every it in @closed { it.month != month or identical(result, it.contracts) }
+  claim if @closed.all(it => it.month != month) { identical(result, Contracts(self)) }
+
   @closed_month(month)?.contracts else Contracts(self)
 }
 
@@ -155,6 +168,14 @@ pub fn Book.later_regions(self, outage: Outage, contracts: Contracts) -> List<Te
 
 // The statement of the month that it's open at. For a closed month, that's its latest issue.
 pub fn Book.statement(self) -> Statement {
+  claim every it in @closed {
+    it.month != @month or identical(result, it.issue(it.issues.size))
+  }
+
+  claim if @closed.all(it => it.month != @month) {
+    identical(result, Statement(Contracts(self), @outages, @month))
+  }
+
   @closed_month(@month)?.latest() else Statement(Contracts(self), @outages, @month)
 }
 
@@ -340,6 +361,20 @@ pub fn Book.remove_customer(edit self, id: Int) {
 
 // Records the month's statement as issue 1.
 pub fn Book.close_month(edit self, month: Month, today: Date) {
+  claim succeeds == (has_ended(month, today) and (old @closed).all(it => it.month != month))
+  claim if fails {
+    identical(self, old self)
+  } else {
+    @closed.last() is some(added)
+      and identical(@closed, old @closed + [added])
+      and added.month == month
+      and identical(added.contracts, Contracts(old self))
+      and added.issues.size == 1
+      and is_record_of(added.issues[0], today, @outages, month)
+  }
+
+  claim identical(self, Book { ..old self, closed: @closed })
+
   if not has_ended(month, today) { fail Refusal.not_ended(month) }
   if @closed.any(it => it.month == month) { fail Refusal.already_closed }
   issue = Issue(today, @outages, month)
@@ -348,6 +383,25 @@ pub fn Book.close_month(edit self, month: Month, today: Date) {
 
 // Records the month's next issue, from the outages as they stand.
 pub fn Book.issue_correction(edit self, month: Month, today: Date) {
+  claim succeeds
+    == (old @closed).any(it => it.month == month and it.correction(@outages) is not none)
+  claim if fails {
+    identical(self, old self)
+  } else {
+    @closed.size == old @closed.size and every i, was in old @closed {
+      if was.month == month {
+        @closed[i].issues.last() is some(added)
+          and is_record_of(added, today, @outages, month)
+          and identical(@closed[i].issues, was.issues + [added])
+          and identical(@closed[i], ClosedMonth { ..was, issues: @closed[i].issues })
+      } else {
+        identical(@closed[i], was)
+      }
+    }
+  }
+
+  claim identical(self, Book { ..old self, closed: @closed })
+
   i = @closed.find_where(it => it.month == month) else fail Refusal.not_closed
   if @closed[i].correction(@outages) is none { fail Refusal.nothing_to_correct }
   @closed[i].issues.push(Issue(today, @outages, month))
@@ -355,6 +409,24 @@ pub fn Book.issue_correction(edit self, month: Month, today: Date) {
 
 // Removes the month's latest issue. If that's issue 1, the month is open again.
 pub fn Book.withdraw_issue(edit self, month: Month) {
+  claim succeeds == (old @closed).any(it => it.month == month)
+  claim if fails {
+    identical(self, old self)
+  } else if (old @closed).any(it => it.month == month and it.issues.size == 1) {
+    identical(@closed, (old @closed).filter(it => it.month != month))
+  } else {
+    @closed.size == old @closed.size and every i, was in old @closed {
+      if was.month == month {
+        identical(@closed[i].issues, was.issues[..was.issues.size - 1])
+          and identical(@closed[i], ClosedMonth { ..was, issues: @closed[i].issues })
+      } else {
+        identical(@closed[i], was)
+      }
+    }
+  }
+
+  claim identical(self, Book { ..old self, closed: @closed })
+
   i = @closed.find_where(it => it.month == month) else fail Refusal.not_closed
   if @closed[i].issues.size == 1 { _ = @closed.remove(i) } else { _ = @closed[i].issues.pop() }
 }

@@ -160,6 +160,7 @@ test "any run of changes leaves the issues that went out, and pays nobody twice"
         next = modeled.next(open.outages)
         if modeled.issued.last().map(totals_of) == totals_of(next) {
           expect book.issue_correction(month, january_8) fails Refusal.nothing_to_correct
+          expect next.credits_due() == 0
         } else if modeled.issued.is_empty() {
           book.close_month(month, january_8)
           modeled.issued.push(next)

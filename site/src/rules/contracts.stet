@@ -25,7 +25,12 @@ pub fn Contracts.new(book: Book) -> Contracts {
   claim identical(result.terms, book.terms) and identical(result.regions, book.regions)
   claim identical(result.plans, book.plans) and identical(result.customers, book.customers)
 
-  Contracts { terms: book.terms, regions: book.regions, plans: book.plans, customers: book.customers }
+  Contracts {
+    terms: book.terms,
+    regions: book.regions,
+    plans: book.plans,
+    customers: book.customers,
+  }
 }
 
 pub fn Contracts.has_region(self, id: RegionId) -> Bool { @regions.any(region => region.id == id) }
@@ -35,5 +40,6 @@ pub fn Contracts.region_names(self, ids: [RegionId]) -> List<Text> {
 }
 
 pub fn Contracts.plan_of(self, customer: Customer) -> Plan {
-  @plans.first_where(plan => plan.id == customer.plan) else panic("contracts have their customers' plans")
+  @plans.first_where(plan => plan.id == customer.plan)
+    else panic("contracts have their customers' plans")
 }

@@ -28,7 +28,13 @@ pub data Account {
 // A credit is never taken back, so this isn't below zero.
 pub fn Account.due(self) -> Money { max(@amount - @issued_before, 0) }
 
-pub fn Account.overpaid(self) -> Money { max(@issued_before - @amount, 0) }
+pub fn Account.overpaid(self) -> Money {
+  // Nobody is both owed and overpaid, and the one that they are is the whole difference.
+  claim min(result, @due()) == 0
+    and @due().units - result.units == @amount.units - @issued_before.units
+
+  max(@issued_before - @amount, 0)
+}
 
 // A level, and how far the downtime was from that level's allowance.
 pub data Margin { level: Level, distance: Downtime }

@@ -20,7 +20,11 @@ pub view Contracts(book: Book, days: Days) {
       <RegionList regions={book.regions}/>
     </Listing>
     <Listing id="plans" title="Credit plans" adds="Add plan" on.add={editors.open(:plan(new_id()))}>
-      <PlanList plans={book.plans} days={days} is_closed={book.closed_month(book.month) is not none}/>
+      <PlanList
+        plans={book.plans}
+        days={days}
+        is_closed={book.closed_month(book.month) is not none}
+      />
     </Listing>
     <Listing
       id="customers"

@@ -1,8 +1,8 @@
 // Steps that several page tests take.
 import clock { FakeClock }
 import json
-import time
 import test_tabs { BrowserTab, css, open_tab }
+import time
 import ../rules/books { Book }
 
 // Opens the form for a new outage and fills it in, but doesn't save it.
@@ -82,7 +82,9 @@ pub fn issue_correction(tab: BrowserTab) {
 }
 
 // The lines of the notices above the statement.
-pub fn notices(tab: BrowserTab) -> List<Text> { tab.texts(css(".elsewhere, .differences li, .differences p")) }
+pub fn notices(tab: BrowserTab) -> List<Text> {
+  tab.texts(css(".elsewhere, .differences li, .differences p"))
+}
 
 pub fn withdraw(tab: BrowserTab) {
   tab.click("Withdraw")
