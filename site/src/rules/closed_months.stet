@@ -54,12 +54,6 @@ pub proof fn a_record_has_every_minute(
   prove every minute in minutes {
     worst_share(recorded, minute, notice) == worst_share(all, minute, notice)
   }
-
-  proof sum_same(
-    minutes,
-    minute => worst_share(recorded, minute, notice),
-    minute => worst_share(all, minute, notice),
-  )
 }
 
 pub type Issues = List<Issue> where not it.is_empty()
