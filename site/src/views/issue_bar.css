@@ -7,4 +7,5 @@
 }
 
 .issue-bar > p { margin-inline-end: auto; }
-.segmented { flex-wrap: wrap; height: auto; }
+.segmented { display: flex; flex: 0 1 auto; flex-wrap: wrap; max-width: 100%; height: auto; }
+.segmented > button { flex: none; }

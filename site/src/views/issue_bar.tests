@@ -110,3 +110,11 @@ test "both issues' tables fit at every width, and on paper" {
   tab.click("Issue 1")
   expect_credits_to_fit(tab)
 }
+
+test "a month with a dozen issues fits a phone" {
+  ends: List<Str> = List.filled_by(11, i => if i % 2 == 0 { "27 20:00" } else { "27 19:52" })
+  tab = open_book(corrected(example_book(), ends))
+  tab.resize(360, 740)
+  expect tab.count(css(".segmented button")) == 12
+  for box in ["html", ".segmented"] { expect not tab.overflows_horizontally(css(box)) }
+}
