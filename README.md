@@ -10,6 +10,7 @@ The first visit shows a made-up month. Change it, or press **Start your own**.
 2. **Add outage** (or N) takes its times in UTC, its regions and the share of requests that failed. For maintenance, also give the announced window and when customers were told. A blank end follows the start as you type it.
 3. The **Statement** has each region's itemized total beside the allowance, the credits due, and how close each customer came to the next level, as in "16.98 min short of a 50% credit". Choose a line to see it drawn minute by minute.
 4. **Print** it, copy a letter for each customer, or download the credits as CSV.
+5. Once the credits have gone out, **Close the month**, so that it stays put.
 
 Ctrl+Z undoes a change, until you reload or another tab saves. Undo shows the month that was on show just before the change was first made, and Redo the one that was on show just after. The menu downloads and restores a backup.
 
@@ -35,6 +36,15 @@ Ctrl+Z undoes a change, until you reload or another tab saves. Undo shows the mo
 - **Withdraw** removes the latest issue, and the page forgets that it was paid. Withdrawing issue 1 reopens the month, under today's contracts.
 - **These are changes like any other,** for Undo, Redo, other tabs and backups. If another tab changes the book while you're being asked, nothing is recorded or withdrawn, and you're asked to try again.
 - **Starting afresh leaves no closed months,** and a book or a backup from before months could be closed has them all open.
+
+The ticket left these open, and the owner hasn't seen them yet.
+
+- **Close the month is on every open statement,** and says why not if the month hasn't ended. A book with no regions has no statement to close.
+- **Only a correction's CSV has a number in its name,** as in credits-2026-12-issue-2.csv. Issue 1's is still credits-2026-12.csv.
+- **A correction's table has one more column,** with the full credit and, under it, what was issued before.
+- **The outage form lists regions by today's names.** It gives each month's ruling on maintenance where they differ, and names any region that a closed month lacks. The Outages sheet uses the month's own names.
+- **A closed month's names aren't checked for repeats in a backup,** since they couldn't be mended. So rename a repeated customer before you close a month.
+- **Each closed month stores its own contracts.** Three years of 200 customers in six regions take about half of what a browser allows. The page says so when a change can't be stored.
 
 ## Where the brief was silent
 
@@ -72,29 +82,41 @@ These are proved, for every input, in site/src/rules.
 
 - A statement has every region and every customer, and the month and terms that were entered.
 - The region that's named for a customer is one of theirs, and none of theirs had more downtime.
-- A customer gets the largest credit that their plan gives for that region. It's a whole number of the currency's unit, less than one unit from the exact figure, and never more than their fee. It's below the exact figure only where rounding up would pass the fee. The total due is the sum of those credits.
+- A customer gets the largest credit that their plan gives for that region. It's a whole number of the currency's unit, less than one unit from the exact figure, and never more than their fee. It's below the exact figure only where rounding up would pass the fee. The total due is the sum of those credits, or in a correction of what's left to pay of each.
 - The level that they're said to have missed is the one in their plan that earned the credit, and they missed it by the minutes given.
 - More downtime never lowers a credit. With just the minutes that a customer is short of their next level, their plan would pay the same, and just past that it would pay the next level's credit. They have no next level only if none in their plan pays more.
 
 **Records**
 
 - Saving a region, outage, plan or customer replaces the one with its id, or else adds it last. Removing one takes out just that one. Everything else stays as it was, and in the same order. Saving the terms changes no record.
-- A save is refused just when its name is taken, or it refers to a missing region or plan. Outages may share a title. A removal is refused just when the record is in use. A refusal changes nothing.
+- A save is refused just when its name is taken, or it refers to a missing region or plan. Outages may share a title. A removal is refused just when the record is in use, or is a region that a closed month has. A refusal changes nothing.
 - No outage or customer refers to a region or a plan that has gone, and no two records of a kind share an id.
-- A backup is accepted just when it reads as a book in which no two regions, plans or customers have the same name.
+- A backup is accepted just when it reads as a book in which no two of today's regions, plans or customers have the same name.
+
+**Closed months**
+
+- A month can be closed just when it has ended and is open. That records today's contracts, the date and the outages that have a minute in the month, and leaving out the others loses no downtime. No month is closed twice.
+- Saving or removing an outage, a region, a plan or a customer, or saving the terms, leaves every closed month as it was. Adding or withdrawing an issue alters no earlier one, and no other month.
+- A closed month's statement is its latest issue. Each issue has the minutes and full credits that an open month would have with the same contracts and outages, so all of the rules above hold for it. In an open month, each credit is due in full.
+- A correction can be issued just when some region's total, under the month's own contracts, differs from the latest issue's. Just those regions are listed, each with its total then and now.
+- What a customer is issued for a month adds up to the largest full credit in any of its issues, and is never more than their fee. No Due is below zero, and "issued before" is the sum of their earlier Dues. Nobody is both owed and overpaid.
+- Withdrawing removes just the latest issue, and the month is open again if that was issue 1.
 
 The proofs stop at a statement's figures and at the book in memory. They don't cover what a form passes in, what's stored, or what the page, a letter or the CSV writes out. Nor do they say that a calculation never panics, which is only tested, on generated outages and contracts.
 
-Saved data and backups are checked at run time, each time that they're read, for missing regions and plans, repeated ids and values out of range. Forms check their values when they're submitted.
+Saved data and backups are checked at run time, each time that they're read, for missing regions and plans, repeated ids and months, and values out of range. Forms check their values when they're submitted.
 
 These are only tested:
 
 - The minute at which an allowance ran out, and which line comes first when two outages began in the same minute. They're compared with a plain minute-by-minute count on generated outages, as are all of a line's figures.
 - Which currencies have no hundredths, and that the statement, the letters and the CSV give the same credits and total. That's tried on generated fees, in those sixteen currencies and five others.
+- That an issue is, line for line, the statement that was on show when it was recorded, and that nobody is owed while no total differs. That's compared with a plain model, on generated runs of edits, issues and withdrawals.
+- That the page passes in today's date in UTC, asks first, and does nothing if another tab has changed the book meanwhile.
+- Which contracts the Outages sheet and the outage form go by.
 - Which names count as the same, the reason that a refusal gives, that a refused backup changes nothing, and which months are listed as having outages.
-- Reading dates, and all that the page writes and draws, including the overview's sums and warnings, the close-ups, the letters and the CSV. Page tests read those back, and compare them with figures that were worked out by hand, in months of each length, several currencies and two periods of notice.
+- Reading dates, and all that the page writes and draws, including the overview's sums and warnings, the close-ups, the notices of what's owed, the letters and the CSV. Page tests read those back, and compare them with figures that were worked out by hand, in months of each length, several currencies and two periods of notice.
 - That each of the chart's lines leads to its own name, and that nothing covers a name. That's measured in Chromium, at three widths and with the print styles. The colors were only looked at.
-- The forms, storage, undo, backups, two tabs at once, the print styles and fitting a phone. Each kind of change is tried with storage that's full, unreadable, or newer than the tab knows. No form moves while the mouse is down, as a refused Save's mistakes are mended.
+- The forms, storage, undo, backups, two tabs at once, the print styles and fitting a phone. The credits table is measured at nine widths from 320 to 1,280 px, and with the print styles. Each kind of change is tried with storage that's full, unreadable, or newer than the tab knows. No form moves while the mouse is down, as a refused Save's mistakes are mended.
 
 ## Working on it
 
@@ -105,6 +127,8 @@ It needs Node 22.15 or later, and Chromium for a few tests.
     stet prove          # proves the claims
     stet release        # writes the site to site/dist
 
-site/src/rules has the arithmetic, with no vars or views. Start at statements.stet, and follow it to ledgers.stet and overlaps.stet. site/src/store.stet saves and undoes, and site/src/views draws.
+site/src/rules has the arithmetic, with no vars or views. Start at statements.stet, and follow it to ledgers.stet and overlaps.stet. closed_months.stet has issues and corrections. site/src/store.stet saves and undoes, site/src/issuing.stet asks before an issue is recorded or withdrawn, and site/src/views draws.
+
+An issue stores its contracts and outages, and its figures are worked out from those each time. So a later change to the arithmetic, such as to rounding, has to keep today's rules for the issues that are already saved.
 
 The page uses Stet's look, data_table, undo, uploads, icons, dialog, toasts, tabs, menus, tooltips and shortcuts. It leaves out two parts that might have fitted. The combobox's MultiSelect would hide a handful of regions that checkboxes show at once. And zoomable scales a whole picture, labels and all, where the close-up needs only its time stretched, and has to print.
