@@ -24,6 +24,20 @@ Ctrl+Z undoes a change, until you reload or another tab saves. Undo shows the mo
 - **Saved data that can't be read** can be downloaded from the menu, to mend and restore.
 - **The CSV is UTF-8 with a byte-order mark,** which Excel needs. A billing import has to skip the mark.
 
+## A plan's minimum credit
+
+A plan may have a **Minimum credit**, which takes the same amounts as a monthly fee, and is kept as entered when the currency changes. Blank or 0 means none, which is what a book or a backup from before minimums has.
+
+- **A customer who reached a level is raised to the minimum,** if their credit after rounding is less. One who reached no level gets nothing, and a minimum never lowers a credit.
+- **The headline, the table, the total, the letter and the CSV give the raised sum.** The Credit column, Next level and the CSV's Credit (%) still go by the level's percentage.
+- **Only a credit that was raised is said to be,** in the table and in its letter. The statement's method mentions minimums only if one of its credits was raised.
+- **A closed month keeps the minimums that it was closed with,** for its corrections too. There, it's the full credit that's raised, and not what's still due.
+
+The ticket left these open, and the owner hasn't seen them yet.
+
+- **A minimum stops at the customer's fee,** since nobody is paid more than that month's fee. With a minimum of $100.00, a fee of $60.00 is credited $60.00, and a fee of 0 nothing. Where that cuts a raise short, the table says "Raised to the minimum, capped at the fee", and the letter "That is raised to the plan's minimum of $100.00, capped at your fee."
+- **A minimum is rounded as a credit is,** so that it can be paid. One of ¥100.50 is written as entered, and pays ¥101.
+
 ## Closing a month, and correcting it
 
 **Close the month**, on the Statement, takes any month that has ended in UTC, in any order. It asks first, giving the total, and records the statement as issue 1, with that day's date in UTC. A closed month shows its latest issue, with its number and date, on paper too. Any earlier issue can be opened and printed, and has its own letters and CSV.
@@ -37,7 +51,7 @@ Ctrl+Z undoes a change, until you reload or another tab saves. Undo shows the mo
 - **These are changes like any other,** for Undo, Redo, other tabs and backups. If another tab changes the book while you're being asked, nothing is recorded or withdrawn, and you're asked to try again.
 - **Starting afresh leaves no closed months,** and a book or a backup from before months could be closed has them all open.
 
-The ticket left these open, and the owner hasn't seen them yet.
+The owner has settled these.
 
 - **Close the month is on every open statement,** and says why not if the month hasn't ended. A book with no regions has no statement to close.
 - **Only a correction's CSV has a number in its name,** as in credits-2026-12-issue-2.csv. Issue 1's is still credits-2026-12.csv.
