@@ -4,7 +4,7 @@ import ./credits { Money }
 import ./example { example_book }
 import ./spans { Minute, Span }
 import ./units { Share }
-import ./helpers { at, december, end_backlog, incident, january_8, november }
+import ./helpers { at, december, end_backlog, incident, january_8, november, set_minimum }
 
 fn closed_book() -> Book {
   var book = example_book()
@@ -98,6 +98,23 @@ test "a correction pays only what no earlier issue has, and takes nothing back" 
   expect balances(book) == ([4500, 0, 0, 2375, 0, 0], nothing)
 }
 
+test "a closed month keeps its minimum, which a correction pays only once" {
+  var book = example_book()
+  set_minimum(edit book, 200)
+  book.close_month(december, january_8)
+  set_minimum(edit book, each(0, 1000))
+  expect book.statement().credits_due() == 5890 and book.corrections().is_empty()
+
+  // Maison Verte now reaches 10%, which is $125.00.
+  end_backlog(edit book, "27 20:00")
+  expect balances(book).0 == [0, 0, 200, 1425, 0, 0]
+  book.issue_correction(december, january_8)
+
+  // At 25%, Tidewater Games has $212.50 in full. The rest of that isn't raised again.
+  book.save_outage(incident(13, "20 01:00", "20 04:00", 100))
+  expect balances(book).0 == [4500, 360, 0, 0, 0, 12.5]
+}
+
 // The generated outages begin in the last two hours of November, so many are in both months.
 type Pick = Int where 0 <= it <= 3
 type Offset = Int where 0 <= it <= 120
@@ -106,6 +123,7 @@ type Step =
   | save(id: Pick, region: Pick, start: Offset, length: Offset, share: Share)
   | remove(Pick)
   | reprice(Pick, Offset)
+  | set_minimum(Offset)
   | issue(is_december: Bool)
   | withdraw(is_december: Bool)
 
@@ -152,6 +170,10 @@ test "any run of changes leaves the issues that went out, and pays nobody twice"
         customer = Customer { ..book.customers[index], fee: Money.units(fee * 1001) }
         book.save_customer(customer)
         open.save_customer(customer)
+      }
+      :set_minimum(minimum) => {
+        set_minimum(edit book, Money.units(minimum * 1001))
+        set_minimum(edit open, Money.units(minimum * 1001))
       }
       :issue(is_december) => {
         month = if is_december { december } else { november }

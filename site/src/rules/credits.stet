@@ -12,9 +12,12 @@ pub type Fee = Money where 0 <= it <= 1_000_000_000_000, "Enter an amount from 0
 // If uptime is below `below`, the customer gets `credit` percent of their fee back.
 pub data Level { below: Target, credit: Share }
 
-// The levels may be in any order.
-pub data Plan { key id: Int, name: Name, levels: List<Level> }
+// The levels may be in any order. The minimum is as it was entered, and is none if it was blank.
+pub data Plan { key id: Int, name: Name, levels: List<Level>, minimum: Fee? = none }
 pub Plan is Json
+
+// The least that it promises a customer who has reached a level. It's 0 if there's no minimum.
+pub fn Plan.minimum_credit(self) -> Fee { @minimum else 0 }
 
 // Using exactly the allowance keeps the promise.
 pub fn Level.is_reached(self, downtime: Downtime, days: Days) -> Bool {
@@ -102,4 +105,10 @@ pub spec fn is_payable(amount: Money, fee: Fee, credit: Percent, currency: Str) 
     and 0 <= amount <= fee
     and -unit * 10_000 < excess < unit * 10_000
     and (excess >= 0 or amount.units + unit > fee.units)
+}
+
+// A minimum is rounded up as a credit is, and stops at the fee.
+pub fn payable_minimum(minimum: Fee, fee: Fee, currency: Str) -> Money {
+  unit = smallest_unit(currency)
+  unit * min(minimum.units.ceil_div(unit.units), fee.units / unit.units)
 }

@@ -1,6 +1,7 @@
 // Short ways for a test to write its data.
 import time { Date, YearMonth }
 import ./books { Book }
+import ./credits { Fee, Plan }
 import ./outages { Announcement, Outage }
 import ./spans { Minute, Month, Span }
 import ./units { Share }
@@ -30,4 +31,9 @@ pub const january_8 = Date { year: 2027, month: 1, day: 8 }
 pub fn end_backlog(edit book: Book, end: Str) {
   backlog = book.outages[10]
   book.save_outage(Outage { ..backlog, span: Span { ..backlog.span, to: at(end) } })
+}
+
+// Gives the example's Standard plan this minimum.
+pub fn set_minimum(edit book: Book, minimum: Fee?) {
+  book.save_plan(Plan { ..book.plans[0], minimum })
 }

@@ -2,7 +2,8 @@
 import time
 import ./books { Customer, Region, Terms }
 import ./contracts { Contracts }
-import ./credits { Level, Money, Plan, amount_due, is_payable }
+import ./credits { Level, Money, Plan, amount_due, is_payable, payable_minimum }
+import ./currencies { smallest_unit }
 import ./ledgers { Item, Ledger, minute_by_minute }
 import ./outages { Outage }
 import ./spans { Month, minutes_a_day, span_of }
@@ -18,12 +19,16 @@ pub data Account {
   worst_region: Region,
   downtime: Downtime,
   credit: Percent,
+  // What that percentage comes to, after rounding. The plan's minimum may make `amount` more.
+  earned: Money,
   amount: Money,
   reached: Margin?,
   next: Margin?,
   // `amount` is the credit in full. In a correction, the month's earlier issues gave them this.
   issued_before: Money = 0,
 }
+
+pub fn Account.is_raised(self) -> Bool { @amount > @earned }
 
 // A credit is never taken back, so this isn't below zero.
 pub fn Account.due(self) -> Money { max(@amount - @issued_before, 0) }
@@ -74,9 +79,23 @@ pub fn Statement.new(contracts: Contracts, outages: [Outage], month: Month) -> S
   claim result.allowance == allowance(contracts.terms.target, result.days)
   claim every account in result.accounts { is_paid_by_plan(account, contracts.plans, result.days) }
 
-  // Every credit can be paid, and rounding costs nobody a whole unit.
+  // Rounding costs nobody a whole unit, and only the plan's minimum adds to what was earned.
   claim every account in result.accounts {
-    is_payable(account.amount, account.customer.fee, account.credit, contracts.terms.currency)
+    is_payable(account.earned, account.customer.fee, account.credit, contracts.terms.currency)
+  }
+
+  claim every account in result.accounts { has_its_minimum(account, contracts.terms.currency) }
+
+  // Whatever the minimum, every credit can be paid, isn't lowered and is within the fee.
+  claim every account in result.accounts {
+    account.amount.units % smallest_unit(contracts.terms.currency).units == 0
+      and account.earned <= account.amount <= account.customer.fee
+  }
+
+  // Nobody is paid for a month that kept all of their plan's promises.
+  claim every account in result.accounts {
+    account.amount == 0
+      or account.plan.levels.any(level => account.downtime > allowance(level.below, result.days))
   }
 
   // A region is said to have gone over just when its printed uptime is below the target.
@@ -107,7 +126,8 @@ pub fn Statement.new(contracts: Contracts, outages: [Outage], month: Month) -> S
 fn settle(customer: Customer, contracts: Contracts, regions: [RegionTotal], days: Days) -> Account {
   claim identical(result.customer, customer) and is_judged_by_worst(result, regions)
   claim is_paid_by_plan(result, contracts.plans, days)
-  claim is_payable(result.amount, customer.fee, result.credit, contracts.terms.currency)
+  claim is_payable(result.earned, customer.fee, result.credit, contracts.terms.currency)
+  claim has_its_minimum(result, contracts.terms.currency)
   claim has_true_level(result, days) and has_true_next_level(result, days)
   claim result.issued_before == 0
 
@@ -116,14 +136,19 @@ fn settle(customer: Customer, contracts: Contracts, regions: [RegionTotal], days
     else panic("contracts have their customers' regions")
   downtime = worst.ledger.total
   credit = plan.credit(downtime, days)
+  reached = plan.level_reached(downtime, days)
+  currency = contracts.terms.currency
+  earned = amount_due(customer.fee, credit, currency)
+  least = payable_minimum(plan.minimum_credit(), customer.fee, currency)
   Account {
     customer,
     plan,
     worst_region: worst.region,
     downtime,
     credit,
-    amount: amount_due(customer.fee, credit, contracts.terms.currency),
-    reached: plan.level_reached(downtime, days).map(level => margin_to(level, downtime, days)),
+    earned,
+    amount: if reached is none { earned } else { max(earned, least) },
+    reached: reached.map(level => margin_to(level, downtime, days)),
     next: plan.next_level(downtime, days).map(level => margin_to(level, downtime, days)),
   }
 }
@@ -142,6 +167,22 @@ spec fn is_paid_by_plan(account: Account, plans: [Plan], days: Days) -> Bool {
   plans.has(account.plan)
     and account.plan.id == account.customer.plan
     and account.credit == account.plan.credit(account.downtime, days)
+}
+
+// Someone who reached a level and earned less than the minimum gets the fewest whole units that
+// meet it, or else as many as their fee holds. Everyone else gets just what they earned.
+spec fn has_its_minimum(account: Account, currency: Str) -> Bool {
+  minimum = account.plan.minimum else 0
+  if account.reached is none or account.earned >= minimum {
+    return account.amount == account.earned
+  }
+
+  (amount, fee) = (account.amount.units, account.customer.fee.units)
+  unit = smallest_unit(currency).units
+  amount % unit == 0
+    and account.earned.units <= amount <= fee
+    and amount - unit < minimum.units
+    and (amount >= minimum.units or amount + unit > fee)
 }
 
 // The level that's named is one of the plan's, pays the credit, and was missed by that distance.
