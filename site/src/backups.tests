@@ -5,8 +5,8 @@ import ./rules/helpers { january_8 }
 import ./rules/outages { Announcement, Outage }
 import ./rules/spans { Minute, Span, span_of }
 import ./views/steps {
-  change_contract, change_outage, close_month, everything_issued, fill_outage, issue_correction,
-  notices, stamp, totals, withdraw,
+  change_contract, change_outage, close_month, dues, enter_minimum, everything_issued, fill_outage,
+  issue_correction, minimums, notices, stamp, totals, withdraw,
 }
 
 with test_tabs
@@ -204,6 +204,42 @@ test "a book or a backup from before months could be closed has them all open" {
   }
 
   expect stamp(tab) is none and tab.is_visible("Close the month") and tab.is_visible("EU")
+}
+
+test "a backup carries a plan's minimum" {
+  tab = open_tab("/")
+  enter_minimum(tab, "Standard", "100")
+  tab.click("More")
+  tab.click("Download a backup")
+  other = open_tab("/", browser: "laptop")
+  drop_backup(other, tab.downloads()[0].body)
+  expect minimums(other) == ["At least $100.00"] and dues(other)[6] == "$5,790.00"
+}
+
+test "a book or a backup from before minimums has none, in its closed months either" {
+  var book = example_book()
+  if each(false, true) { book.close_month(book.month, january_8) }
+  earlier = json.encode(book)
+  expect not earlier.contains("minimum")
+  tab = open_tab("/")
+  enter_minimum(tab, "Standard", "100")
+  if each(false, true) {
+    tab.store(:unsent, "book", earlier)
+    tab.reload()
+  } else {
+    drop_backup(tab, earlier)
+    tab.click("Replace")
+  }
+
+  expect minimums(tab).is_empty() and dues(tab)[6] == "$5,775.00"
+}
+
+test "a backup whose minimum the form would refuse changes nothing" {
+  tab = open_tab("/")
+  plan = `"name":"Standard"`
+  minimum = each("-5", "10.005", `"ten"`)
+  drop_backup(tab, json.encode(example_book()).replace(plan, plan + `,"minimum":` + minimum))
+  expect tab.is_visible("That isn't a backup from this page, so nothing has changed.")
 }
 
 // 200 customers and 36 closed months, each with 20 outages and one correction. The ids are as long

@@ -22,6 +22,7 @@ pub view Contracts(book: Book, days: Days) {
     <Listing id="plans" title="Credit plans" adds="Add plan" on.add={editors.open(:plan(new_id()))}>
       <PlanList
         plans={book.plans}
+        currency={book.terms.currency}
         days={days}
         is_closed={book.closed_month(book.month) is not none}
       />
@@ -83,7 +84,7 @@ view RegionList(regions: [Region]) {
   </ul>
 }
 
-view PlanList(plans: [Plan], days: Days, is_closed: Bool) {
+view PlanList(plans: [Plan], currency: Str, days: Days, is_closed: Bool) {
   // A closed month has plans of its own.
   period = if is_closed { "in {days} days" } else { "this month" }
 
@@ -109,6 +110,9 @@ view PlanList(plans: [Plan], days: Days, is_closed: Bool) {
             </span>
             <b>"{words.percent(level.credit)} back"</b>
           </p>
+        }
+        if plan.minimum_credit() > 0 {
+          <p class="level minimum">"At least {words.money(plan.minimum_credit(), currency)}"</p>
         }
       </li>
     }

@@ -16,7 +16,7 @@ table Form | sheet: Str  | opener: Str            | field: Str {
 table other_fields(form: Form) -> List<Text> {
   :outage   => ["Started (UTC)", "Ended (UTC)", "Requests that failed (%)", "Window closed (UTC)"]
   :region   => []
-  :plan     => ["Uptime below (%), level 1", "Credit (% of fee), level 3"]
+  :plan     => ["Uptime below (%), level 1", "Credit (% of fee), level 3", "Minimum credit (USD)"]
   :customer => ["Monthly fee (USD)"]
   :terms    => ["Uptime target (%)"]
 }

@@ -3,6 +3,7 @@ import editing { Draft }
 import icons { Icon }
 import ../rules/credits { Level, Plan }
 import ../store
+import ../words
 import ./forms { Field, FormButtons, FormDialog }
 
 pub view PlanForm(id: Int, on.close) {
@@ -11,6 +12,10 @@ pub view PlanForm(id: Int, on.close) {
   var draft = Draft.of(@saved else @original).preset((edit new) => if @original is none {
     new.id.set(id)
     new.levels.add().below.set(store.book.terms.target)
+  } else if new.minimum.value() is some(minimum) {
+    // It's shown as a fee is, so a whole one in yen has no decimals.
+    shown = words.plain_money(minimum, store.book.terms.currency)
+    editing.enter(edit new.minimum, "{minimum}", shown: shown)
   })
 
   fn save(change: Edit<Plan?>) {
@@ -34,6 +39,12 @@ pub view PlanForm(id: Int, on.close) {
           <Icon name={icons.plus}/>"Add level"
         </button>
       </div>
+      <Field label="Minimum credit ({store.book.terms.currency})">
+        <input inputmode="decimal" value={edit @draft.minimum}/>
+      </Field>
+      <p class="muted">
+        "A customer who reached a level gets at least this, but never more than their fee. Leave it blank for none."
+      </p>
       <FormButtons on.cancel={on.close()}/>
     </form>
   </FormDialog>

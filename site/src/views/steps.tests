@@ -43,6 +43,22 @@ pub fn change_contract(tab: BrowserTab, opener: Str, field: Str, text: Str) {
   tab.click("Save")
 }
 
+pub fn enter_minimum(tab: BrowserTab, plan: Str, amount: Str) {
+  change_contract(tab, "Edit {plan}", "Minimum credit (USD)", amount)
+}
+
+// The Due column, whose last figure is the total.
+pub fn dues(tab: BrowserTab) -> List<Text> {
+  tab.click("Statement")
+  tab.texts(css("td.due"))
+}
+
+// The minimums that the plans' cards show.
+pub fn minimums(tab: BrowserTab) -> List<Text> {
+  tab.click("Contracts")
+  tab.texts(css("#plans .minimum"))
+}
+
 // The credits table needs no scrolling sideways, on any screen or on paper.
 pub fn expect_credits_to_fit(tab: BrowserTab) {
   screens = [320, 390, 768, 769, 820, 840, 900, 1024, 1280].map(width => (width, false))
