@@ -55,7 +55,11 @@ fn entitlement(account: Account, currency: Str) -> Text {
   plan = account.plan.name
   reached = account.reached else return "No credit is due under your {plan} plan."
   fee = words.money(account.customer.fee, currency)
-  "Uptime was below {words.percent(reached.level.below)}, so your {plan} plan credits {words.percent(account.credit)} of your {fee} fee."
+  earned = "Uptime was below {words.percent(reached.level.below)}, so your {plan} plan credits {words.percent(account.credit)} of your {fee} fee."
+  if not account.is_raised() { return earned }
+  minimum = words.money(account.plan.minimum_credit(), currency)
+  aside = if account.is_capped() { ", capped at your fee" } else { "" }
+  "{earned} That is raised to the plan's minimum of {minimum}{aside}."
 }
 
 pub fn csv_name(statement: Statement) -> Text {

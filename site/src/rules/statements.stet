@@ -30,6 +30,9 @@ pub data Account {
 
 pub fn Account.is_raised(self) -> Bool { @amount > @earned }
 
+// It was raised, but the fee kept it below the minimum.
+pub fn Account.is_capped(self) -> Bool { @is_raised() and @amount < @plan.minimum_credit() }
+
 // A credit is never taken back, so this isn't below zero.
 pub fn Account.due(self) -> Money { max(@amount - @issued_before, 0) }
 
@@ -222,6 +225,8 @@ pub fn Statement.overpaid(self) -> Money {
 }
 
 pub fn Statement.is_correction(self) -> Bool { @stamp is some(stamp) and stamp.number > 1 }
+
+pub fn Statement.has_raised_credit(self) -> Bool { @accounts.any(account => account.is_raised()) }
 
 pub fn Statement.is_over(self, total: RegionTotal) -> Bool { total.ledger.total > @allowance }
 

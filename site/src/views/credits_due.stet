@@ -21,6 +21,7 @@ data Row {
   progress: F64? = none,
   credit: Text = "",
   reason: Text = "",
+  raise: Text? = none,
   in_full: Text = "",
   issued_before: Text = "",
   amount: Text,
@@ -82,7 +83,11 @@ view Cell(row: Row, field: Text) {
       <small class="note before">"{row.issued_before} issued before"</small>
     </div>
     "uptime" => <div>{row.uptime}<small class="note">{row.region}</small></div>
-    "credit" => <div>{row.credit}<small class="note">{row.reason}</small></div>
+    "credit" => <div>
+      {row.credit}
+      <small class="note">{row.reason}</small>
+      if row.raise is some(raise) { <small class="note raised">{raise}</small> }
+    </div>
     "actions" => <button
       class="ghost icon screen-only"
       aria-label="Letter to {row.name}"
@@ -125,10 +130,16 @@ fn row_of(account: Account, statement: Statement) -> Row {
     reason: account.reached.map(
       it => "Missed {words.percent(it.level.below)} by {words.minutes(it.distance)}"
     ) else "",
+    raise: raise_of(account),
     in_full: words.money(account.amount, currency),
     issued_before: words.money(account.issued_before, currency),
     amount: words.money(account.due(), currency),
   }
+}
+
+fn raise_of(account: Account) -> Text? {
+  if account.is_capped() { return "Raised to the minimum, capped at the fee" }
+  if account.is_raised() { "Raised to the minimum" } else { none }
 }
 
 // How far the customer got from the level that they reached to the next one, as a percentage.

@@ -4,7 +4,10 @@ import ../rules/books { Customer, Terms }
 import ../rules/credits { Fee, Level, Money, Plan }
 import ../rules/example { example_book }
 import ../rules/units { Share }
-import ./steps { billing_rows, change_contract, enlarge_halcyon, expect_credits_to_fit, letter_to }
+import ./steps {
+  billing_rows, change_contract, change_outage, dues, enlarge_halcyon, enter_minimum,
+  everything_issued, expect_credits_to_fit, letter_to,
+}
 
 with test_tabs
 
@@ -125,17 +128,93 @@ test "a credit in yen is rounded down where rounding up would pass the fee" {
   expect not tab.has_text(css(".sheet"), "A credit is a whole number")
 }
 
+// The customers whose rows say that their credit was raised.
+fn raised(tab: BrowserTab) -> List<Text> {
+  tab.click("Statement")
+  rows = tab.texts(css("#credits tbody tr")).filter(row => row.contains("Raised to the minimum"))
+  example_book().customers.map(it => it.name).filter(name => rows.any(row => row.starts_with(name)))
+}
+
+fn explains_minimums(tab: BrowserTab) -> Bool {
+  tab.has_text(css(".sheet > :last-child"), "A plan may have a minimum")
+}
+
+test "a raised credit keeps its percentage and its next level, and only its own handouts change" {
+  tab = open_tab("/")
+  before = everything_issued(tab)
+  enter_minimum(tab, "Standard", "100")
+  expect dues(tab) == ["$4,500.00", "$240.00", "$0.00", "$950.00", "$0.00", "$100.00", "$5,790.00"]
+  expect tab.has_text(css(".verdict"), "$5,790.00 is due to 4 customers.")
+  expect raised(tab) == ["Tidewater Games"] and explains_minimums(tab)
+  expect tab.texts(css("#credits tr:nth-child(6) td"))[2].starts_with("10%")
+  expect tab.texts(css("#credits tr:nth-child(6) td:nth-child(3) .note"))
+    == ["Missed 99.9% by 27.66 min", "Raised to the minimum"]
+  expect tab.texts(css(".closeness"))[5] == "150.9 min short of a 25% credit"
+
+  [_, row, letter] = everything_issued(tab).filter(it => not before.has(it))
+    else panic("just the sheet, one row and one letter have changed")
+  expect row == "2026-12,Tidewater Games,Standard,US East,72.3000,99.838,849.99,10.00,100.00,USD"
+  expect letter.ends_with(
+    "Uptime was below 99.9%, so your Standard plan credits 10% of your $849.99 fee. That is raised to the plan's minimum of $100.00. You are due $100.00."
+  )
+}
+
+test "a minimum that raises nobody leaves no trace on the statement, the letters or the CSV" {
+  tab = open_tab("/")
+  before = everything_issued(tab)
+  enter_minimum(tab, "Standard", "85")
+  expect everything_issued(tab) == before and not before.any(it => it.contains("minimum"))
+}
+
+test "a credit that's just at the minimum isn't said to be raised" {
+  tab = open_tab("/")
+  enter_minimum(tab, "Standard", "240")
+  expect raised(tab) == ["Tidewater Games"] and dues(tab)[6] == "$5,930.00"
+  enter_minimum(tab, "Standard", "240.01")
+  expect raised(tab) == ["Kite & Anchor", "Tidewater Games"] and dues(tab)[6] == "$5,930.02"
+}
+
+test "each plan has its own minimum, which a higher level can pass" {
+  tab = open_tab("/")
+  enter_minimum(tab, "Standard", "100")
+  enter_minimum(tab, "Enterprise", "1000")
+  expect dues(tab)
+    == ["$4,500.00", "$240.00", "$0.00", "$1,000.00", "$0.00", "$100.00", "$5,840.00"]
+  expect raised(tab) == ["Nordlicht Energie", "Tidewater Games"]
+  change_outage(tab, "Queue backlog", "Ended (UTC)", "2026-12-27T20:00")
+  expect dues(tab)[2..4] == ["$125.00", "$2,375.00"] and raised(tab) == ["Tidewater Games"]
+  expect tab.has_text(css(".verdict"), "$7,340.00 is due to 5 customers.")
+}
+
+test "a raise that the fee cuts short says so, and a fee that leaves no room isn't raised" {
+  tab = open_tab("/")
+  enter_minimum(tab, "Standard", "2400")
+  expect dues(tab)[1] == "$2,400.00" and dues(tab)[5] == "$849.99"
+  expect tab.texts(css(".raised"))
+    == ["Raised to the minimum", "Raised to the minimum, capped at the fee"]
+  expect letter_to(tab, "Kite & Anchor").ends_with("minimum of $2,400.00. You are due $2,400.00.")
+  expect letter_to(tab, "Tidewater Games").ends_with(
+    "$849.99 fee. That is raised to the plan's minimum of $2,400.00, capped at your fee. You are due $849.99."
+  )
+
+  change_contract(tab, "Edit Standard", "Credit (% of fee), level 1", "100")
+  change_contract(tab, "Edit Kite & Anchor", "Monthly fee (USD)", "0")
+  expect dues(tab)[1] == "$0.00" and dues(tab)[5] == "$849.99"
+  expect not everything_issued(tab).any(it => it.contains("minimum"))
+}
+
 // Leaves out the currency's sign and the commas.
 fn figure_in(text: Str) -> Text { text.bytes.filter(c => c is '0'..='9' | '.').utf8_lossy() }
 
 test "the statement, the letters and the CSV give the same payable credits, which add up" (
   fees: [Fee; 6],
   credit: Share,
+  minimum: Fee?,
 ) with Intl = messages.English {} {
   whole = "BIF CLP DJF GNF ISK JPY KMF KRW PYG RWF UGX VND VUV XAF XOF XPF"
   var book = example_book()
   for i, fee in fees { book.save_customer(Customer { ..book.customers[i], fee }) }
-  book.save_plan(Plan { ..book.plans[0], levels: [Level { below: 100, credit }] })
+  book.save_plan(Plan { ..book.plans[0], levels: [Level { below: 100, credit }], minimum })
   book.save_plan(Plan { ..book.plans[1], levels: [Level { below: 100, credit: 100 }] })
 
   for currency in "{whole} USD EUR KWD HUF ZZZ".words() {

@@ -2,10 +2,10 @@
 import test_tabs { css, open_tab }
 import ../rules/books { Book, Customer, Terms }
 import ../rules/example { example_book }
-import ../rules/helpers { december, end_backlog, january_8, november }
+import ../rules/helpers { december, end_backlog, january_8, november, set_minimum }
 import ./steps {
-  billing_rows, clock_at, close_month, everything_issued, expect_credits_to_fit, letter_to,
-  open_book, stamp, withdraw,
+  billing_rows, clock_at, close_month, enter_minimum, everything_issued, expect_credits_to_fit,
+  letter_to, open_book, stamp, withdraw,
 }
 
 with test_tabs
@@ -65,6 +65,34 @@ test "someone who was overpaid is told all that they were credited, in the month
   expect billing_rows(tab)[4].ends_with(",10.00,0,JPY")
 }
 
+test "a correction raises the full credit, by the minimum that the month was closed with" {
+  var book = example_book()
+  set_minimum(edit book, 200)
+  tab = open_book(corrected(book, ["27 20:00"]))
+  expect tab.texts(css(".in-full"))
+    == ["$4,500.00", "$240.00", "$200.00", "$2,375.00", "$0.00", "$200.00"]
+  expect tab.texts(css("td.due"))
+    == ["$0.00", "$0.00", "$200.00", "$1,425.00", "$0.00", "$0.00", "$1,625.00"]
+  expect tab.count(css(".raised")) == 2
+  expect letter_to(tab, "Maison Verte").ends_with("minimum of $200.00. You are due $200.00.")
+  expect letter_to(tab, "Tidewater Games")
+    .ends_with("minimum of $200.00. You have been credited $200.00, and nothing further is due.")
+
+  issued = everything_issued(tab)
+  enter_minimum(tab, "Standard", each("", "1000"))
+  expect everything_issued(tab) == issued
+}
+
+test "a month that was closed without a minimum gets one only if it's reopened" {
+  tab = open_tab("/")
+  close_month(tab)
+  issued = everything_issued(tab)
+  enter_minimum(tab, "Standard", "100")
+  expect everything_issued(tab) == issued and not tab.is_visible("Issue a correction")
+  withdraw(tab)
+  expect tab.has_text(css(".verdict"), "$5,790.00 is due to 4 customers.")
+}
+
 test "an earlier issue can be opened and printed, and is as it was" {
   set_time_limit(120s)
   first = open_tab("/", browser: "laptop")
@@ -99,6 +127,7 @@ test "the latest issue shows on coming back to a month, and is the one that's wi
 test "both issues' tables fit at every width, and on paper" {
   set_time_limit(120s)
   var book = example_book()
+  set_minimum(edit book, each(none, 1000))
   if each(false, true) {
     name = "Halcyon".repeat(8)
     book.save_terms(Terms { ..book.terms, currency: "KWD" })

@@ -2,7 +2,7 @@ import ../rules/books { Terms }
 import ../rules/currencies { has_hundredths }
 
 // The statement's small print, so that a reader who has only the paper can check it.
-pub view Method(terms: Terms, is_correction: Bool) {
+pub view Method(terms: Terms, has_raised_credit: Bool, is_correction: Bool) {
   <section class="part">
     <header><h2>"How this is counted"</h2></header>
     <dl>
@@ -19,6 +19,9 @@ pub view Method(terms: Terms, is_correction: Bool) {
         "A customer gets the largest credit that their worst region reached. Minutes are exact, uptime is rounded down, and money is rounded up."
         if not has_hundredths(terms.currency) {
           " A credit is a whole number of {terms.currency}, and is rounded down if it would otherwise be more than the fee."
+        }
+        if has_raised_credit {
+          " A plan may have a minimum, to which a smaller credit is raised, but never above the fee."
         }
       </Rule>
       if is_correction {

@@ -34,7 +34,11 @@ view Printed(statement: Statement) {
     for total in statement.regions key total.region.id {
       <Itemized statement={statement} total={total}/>
     }
-    <Method terms={statement.terms} is_correction={statement.is_correction()}/>
+    <Method
+      terms={statement.terms}
+      has_raised_credit={statement.has_raised_credit()}
+      is_correction={statement.is_correction()}
+    />
   </div>
 }
 
