@@ -156,6 +156,27 @@ fn settle(customer: Customer, contracts: Contracts, regions: [RegionTotal], days
   }
 }
 
+// With the minimum and the rounding too, a worse month never pays a customer less.
+pub proof fn more_downtime_never_pays_less(
+  better: Account,
+  worse: Account,
+  days: Days,
+  currency: Str,
+) {
+  require identical(better.plan, worse.plan) and better.customer.fee == worse.customer.fee
+  require better.downtime <= worse.downtime
+
+  // Each account is as `Statement.new` claims that it is.
+  require every it in [better, worse] {
+    it.credit == it.plan.credit(it.downtime, days)
+      and is_payable(it.earned, it.customer.fee, it.credit, currency)
+      and has_its_minimum(it, currency)
+      and has_true_level(it, days)
+  }
+
+  claim better.amount <= worse.amount
+}
+
 fn margin_to(level: Level, downtime: Downtime, days: Days) -> Margin {
   Margin { level, distance: (allowance(level.below, days) - downtime).abs() }
 }
