@@ -1,6 +1,6 @@
 import test_tabs { BrowserTab, becomes_true, css, open_tab }
 import ./rules/books { Customer, Region }
-import ./rules/credits { Plan }
+import ./rules/credits { Fee, Plan }
 import ./rules/helpers { january_8 }
 import ./rules/outages { Announcement, Outage }
 import ./rules/spans { Minute, Span, span_of }
@@ -244,7 +244,7 @@ test "a backup whose minimum the form would refuse changes nothing" {
 
 // 200 customers and 36 closed months, each with 20 outages and one correction. The ids are as long
 // as those that the page gives.
-fn three_years() -> Book {
+fn three_years(minimum: Fee?) -> Book {
   first_id = 1 << 49
   var book = Book(example_book().terms, example_book().month)
   regions = List.filled_by(6, i => first_id + i)
@@ -252,7 +252,7 @@ fn three_years() -> Book {
     book.save_region(Region { id, name: "Region {id - first_id}" })
   }
 
-  book.save_plan(Plan { ..example_book().plans[1], id: first_id })
+  book.save_plan(Plan { ..example_book().plans[1], id: first_id, minimum })
   for i in 0..200 {
     name = "Customer {i} International Holdings"
     book.save_customer(Customer { id: first_id + i, name, plan: first_id, fee: 10_000, regions })
@@ -286,12 +286,15 @@ fn three_years() -> Book {
 
 test "three years of closed months with 200 customers are saved, and open again" {
   set_time_limit(240s)
+
+  // Each customer had 10% for 40 minutes, and the correction's 50 minutes make that 25%. That's
+  // $2,500.00 in full, of which they had $1,000.00 or the minimum.
+  cases: List<(Fee?, Text)> = [(none, "$300,000.00"), (2000, "$100,000.00")]
+  (minimum, total) = each(cases)
   tab = open_tab("/")
-  drop_backup(tab, json.encode(three_years()))
+  drop_backup(tab, json.encode(three_years(minimum)))
   expect becomes_true(10s, () => stamp(tab) is not none)
   tab.reload()
-
-  // Each customer had 10% for 40 minutes, and the correction's 50 minutes make that 25%.
   expect stamp(tab) == "Issue 2, of 8 January 2027" and notices(tab).is_empty()
-  expect tab.has_text(css(".verdict"), "$300,000.00 is due to 200 customers.")
+  expect tab.has_text(css(".verdict"), "{total} is due to 200 customers.")
 }

@@ -16,7 +16,7 @@ table Form | sheet: Str  | opener: Str            | field: Str {
 table other_fields(form: Form) -> List<Text> {
   :outage   => ["Started (UTC)", "Ended (UTC)", "Requests that failed (%)", "Window closed (UTC)"]
   :region   => []
-  :plan     => ["Uptime below (%), level 1", "Credit (% of fee), level 3", "Minimum credit (USD)"]
+  :plan     => ["Uptime below (%), level 1", "Credit (% of fee), level 3", minimum]
   :customer => ["Monthly fee (USD)"]
   :terms    => ["Uptime target (%)"]
 }
@@ -65,6 +65,9 @@ test "a form can be finished after another tab has removed a region that it had 
 
 const time = "2026-12-20T00:30"
 
+// It's the one field in which a blank isn't a mistake.
+const minimum = "Minimum credit (USD)"
+
 // The buttons that open each form, and an entry that fits each of its fields.
 table blank_form(form: Form) -> (List<Text>, List<(Text, Text)>) {
   :outage   => (
@@ -80,7 +83,7 @@ table blank_form(form: Form) -> (List<Text>, List<(Text, Text)>) {
     ],
   )
   :region   => (["Add region"], [("Name", "Brazil")])
-  :plan     => (["Add plan"], [("Name", "Gold"), ("Uptime below (%), level 1", "99"), ("Credit (% of fee), level 1", "5")])
+  :plan     => (["Add plan"], [("Name", "Gold"), ("Uptime below (%), level 1", "99"), ("Credit (% of fee), level 1", "5"), (minimum, "100")])
   :customer => (["Add customer"], [("Name", "Orbit"), ("Monthly fee (USD)", "10")])
   :terms    => (["Edit terms"], [("Name of the service", "Search"), ("Uptime target (%)", "99"), ("Notice for maintenance (hours)", "1"), ("Currency code", "EUR")])
 }
@@ -92,7 +95,10 @@ test "no control moves while the mouse is down, as each mistake of a refused Sav
   tab.resize(each(1280, 360), 1200)
   tab.click("Contracts")
   for button in openers { tab.click(button) }
-  for (field, _) in entries { tab.type(field, "") }
+  for (field, _) in entries {
+    tab.type(field, if field == minimum { "ten" } else { "" })
+  }
+
   tab.click("Save")
   expect errors(tab).size >= entries.size
 
