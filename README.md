@@ -29,13 +29,13 @@ Ctrl+Z undoes a change, until you reload or another tab saves. Undo shows the mo
 A plan may have a **Minimum credit**, which takes the same amounts as a monthly fee, and is kept as entered when the currency changes. Blank or 0 means none, which is what a book or a backup from before minimums has.
 
 - **A customer who reached a level is raised to the minimum,** if their credit after rounding is less. One who reached no level gets nothing, and a minimum never lowers a credit.
-- **The headline, the table, the total, the letter and the CSV give the raised sum.** The Credit column, Next level and the CSV's Credit (%) still go by the level's percentage.
+- **The headline, the table, the total, the letter and the CSV give the raised sum.** The Credit column, Next level and the CSV's Credit (%) still go by the level's percentage. So the next level may pay no more than the minimum already does.
 - **Only a credit that was raised is said to be,** in the table and in its letter. The statement's method mentions minimums only if one of its credits was raised.
 - **A closed month keeps the minimums that it was closed with,** for its corrections too. There, it's the full credit that's raised, and not what's still due.
 
 The ticket left these open, and the owner hasn't seen them yet.
 
-- **A minimum stops at the customer's fee,** since nobody is paid more than that month's fee. With a minimum of $100.00, a fee of $60.00 is credited $60.00, and a fee of 0 nothing. Where that cuts a raise short, the table says "Raised to the minimum, capped at the fee", and the letter "That is raised to the plan's minimum of $100.00, capped at your fee."
+- **A minimum stops at the customer's fee,** since nobody is paid more than that month's fee. If your contracts promise the minimum even then, that rule has to change. With a minimum of $100.00, a fee of $60.00 is credited $60.00, and a fee of 0 nothing. Where that cuts a raise short, the table says "Raised to the minimum, capped at the fee", and the letter "That is raised to the plan's minimum of $100.00, capped at your fee."
 - **A minimum is rounded as a credit is,** so that it can be paid. One of ¥100.50 is written as entered, and pays ¥101.
 
 ## Closing a month, and correcting it
@@ -96,9 +96,11 @@ These are proved, for every input, in site/src/rules.
 
 - A statement has every region and every customer, and the month and terms that were entered.
 - The region that's named for a customer is one of theirs, and none of theirs had more downtime.
-- A customer gets the largest credit that their plan gives for that region. It's a whole number of the currency's unit, less than one unit from the exact figure, and never more than their fee. It's below the exact figure only where rounding up would pass the fee. The total due is the sum of those credits, or in a correction of what's left to pay of each.
+- A customer earns the largest percentage that their plan gives for that region. After rounding, that's less than one unit of the currency from the exact figure, and below it only where rounding up would pass the fee.
+- If they reached a level and earned less than their plan's minimum, their credit is the fewest whole units that meet the minimum, or else as many as their fee holds. Everyone else gets just what they earned, as does everyone on a plan with no minimum.
+- Whatever the minimum, a customer who reached no level gets nothing. Every credit is a whole number of the currency's unit, never less than was earned, and never more than the fee. The total due is the sum of those credits, or in a correction of what's left to pay of each.
 - The level that they're said to have missed is the one in their plan that earned the credit, and they missed it by the minutes given.
-- More downtime never lowers a credit. With just the minutes that a customer is short of their next level, their plan would pay the same, and just past that it would pay the next level's credit. They have no next level only if none in their plan pays more.
+- More downtime never lowers a credit, as a percentage or as a sum. With just the minutes that a customer is short of their next level, their plan would give the same percentage, and just past that it would give the next level's. They have no next level only if none in their plan has a larger percentage.
 
 **Records**
 
@@ -123,7 +125,8 @@ Saved data and backups are checked at run time, each time that they're read, for
 These are only tested:
 
 - The minute at which an allowance ran out, and which line comes first when two outages began in the same minute. They're compared with a plain minute-by-minute count on generated outages, as are all of a line's figures.
-- Which currencies have no hundredths, and that the statement, the letters and the CSV give the same credits and total. That's tried on generated fees, in those sixteen currencies and five others.
+- Which currencies have no hundredths, and that the statement, the letters and the CSV give the same credits and total. That's tried on generated fees and minimums, in those sixteen currencies and five others.
+- Which credits are said to be raised or capped, in the table, the letters and the method, and that a plan's minimum changes nothing else on a statement.
 - That an issue is, line for line, the statement that was on show when it was recorded, and that nobody is owed while no total differs. That's compared with a plain model, on generated runs of edits, issues and withdrawals.
 - That the page passes in today's date in UTC, asks first, and does nothing if another tab has changed the book meanwhile.
 - Which contracts the Outages sheet and the outage form go by.
