@@ -87,40 +87,45 @@ These are proved, for every input, in site/src/rules.
 - Each minute of the month counts once in a region, at the worst failure share of the outages there that aren't excused. So a total is never longer than the month.
 - Maintenance is excused just when it's inside its announced window and had enough notice.
 - Each outage in a region and month has exactly one line, in the order that they began, and no other outage has any.
-- A line reports its outage's minutes in the month, excuses those that the rule excuses, and counts those when it was the worst, with a tie going to the earlier line. The rest is its overlap. None of these figures is below zero.
+- A line splits its outage's downtime in the month into three parts, none of them below zero. The excused part follows the rule for maintenance, the counted part is when it was the worst outage, and the rest is overlap. A tie goes to the earlier line.
 - The minutes attributed to a region's outages add up to its total.
-- The allowance is exact. The uptime figure is the part of the month that wasn't downtime, rounded down to a thousandth of a percent, and is below a target just when that target's allowance was exceeded.
-- A region is found to have gone over, and to have run out, just when its total is over the allowance.
+- Uptime is the part of the month that wasn't downtime, rounded down to a thousandth of a percent. It's below a target just when that target's allowance, which is exact, was exceeded.
+- A region has gone over, or run out, just when its total is more than the allowance.
 
 **Credits**
 
 - A statement has every region and every customer, and the month and terms that were entered.
 - The region that's named for a customer is one of theirs, and none of theirs had more downtime.
-- A customer earns the largest percentage that their plan gives for that region. After rounding, that's less than one unit of the currency from the exact figure, and below it only where rounding up would pass the fee.
-- If they reached a level and earned less than their plan's minimum, their credit is the fewest whole units that meet the minimum, or else as many as their fee holds. Everyone else gets just what they earned, as does everyone on a plan with no minimum.
-- Whatever the minimum, a customer who reached no level gets nothing. Every credit is a whole number of the currency's unit, never less than was earned, and never more than the fee. The total due is the sum of those credits, or in a correction of what's left to pay of each.
-- The level that they're said to have missed is the one in their plan that earned the credit, and they missed it by the minutes given.
-- More downtime never lowers a credit, as a percentage or as a sum. With just the minutes that a customer is short of their next level, their plan would give the same percentage, and just past that it would give the next level's. They have no next level only if none in their plan has a larger percentage.
+- A customer earns the largest percentage of their fee that their plan gives for that region. The sum is rounded up to the currency's unit, such as a cent or a yen, or down if that would pass the fee.
+- A customer who reached a level, and earned less than their plan's minimum, is raised to it. The minimum is rounded in the same way, and stops at the fee. Everyone else gets just what they earned.
+- A customer who reached no level gets nothing, whatever the minimum.
+- Every credit is a whole number of the currency's unit, never less than was earned, and never more than the fee.
+- The total due is the sum of the credits. In a correction, it's the sum of what's still owed.
+- The level that a customer is said to have missed is the one that earned their credit, and they missed it by the minutes given.
+- More downtime never lowers a credit, as a percentage or as a sum.
+- A customer who is 10 minutes short of their next level keeps their percentage with 10 more minutes, and gets that level's just past that. They have no next level only if none in their plan has a larger percentage.
 
 **Records**
 
 - Saving a region, outage, plan or customer replaces the one with its id, or else adds it last. Removing one takes out just that one. Everything else stays as it was, and in the same order. Saving the terms changes no record.
 - A save is refused just when its name is taken, or it refers to a missing region or plan. Outages may share a title. A removal is refused just when the record is in use, or is a region that a closed month has. A refusal changes nothing.
 - No outage or customer refers to a region or a plan that has gone, and no two records of a kind share an id.
-- A backup is accepted just when it reads as a book in which no two of today's regions, plans or customers have the same name.
+- A backup is accepted just when it can be read, and no two of today's regions, plans or customers have the same name.
 
 **Closed months**
 
-- A month can be closed just when it has ended and is open. That records today's contracts, the date and the outages that have a minute in the month, and leaving out the others loses no downtime. No month is closed twice.
+- A month can be closed just when it has ended and is open. That records today's contracts, the date, and every outage that has a minute in the month. It can't be closed again unless it's reopened.
 - Saving or removing an outage, a region, a plan or a customer, or saving the terms, leaves every closed month as it was. Adding or withdrawing an issue alters no earlier one, and no other month.
 - A closed month's statement is its latest issue. Each issue has the minutes and full credits that an open month would have with the same contracts and outages, so all of the rules above hold for it. In an open month, each credit is due in full.
 - A correction can be issued just when some region's total, under the month's own contracts, differs from the latest issue's. Just those regions are listed, each with its total then and now.
-- What a customer is issued for a month adds up to the largest full credit in any of its issues, and is never more than their fee. No Due is below zero, and "issued before" is the sum of their earlier Dues. Nobody is both owed and overpaid.
+- A customer's Dues in a month's issues add up to their largest full credit in any of them, and never to more than their fee. No Due is below zero, and "issued before" is the sum of their earlier Dues. Nobody is both owed and overpaid.
 - Withdrawing removes just the latest issue, and the month is open again if that was issue 1.
 
-The proofs stop at a statement's figures and at the book in memory. They don't cover what a form passes in, what's stored, or what the page, a letter or the CSV writes out. Nor do they say that a calculation never panics, which is only tested, on generated outages and contracts.
+An issue that's withdrawn or undone no longer counts in these rules. If you had already paid it, the next issue makes those credits due again, so a customer can be paid twice.
 
-Saved data and backups are checked at run time, each time that they're read, for missing regions and plans, repeated ids and months, and values out of range. Forms check their values when they're submitted.
+The proofs cover a statement's figures, and the book (all that you've entered) while the page holds it. They don't cover what a form passes in, what's stored, Undo, which month and issue are on show, or what the page, a letter or the CSV writes out. Nor do they say that a calculation never panics, which is only tested, on generated outages and contracts.
+
+Saved data and backups are checked at run time, each time that they're read, for missing regions and plans, repeated ids and months, and values out of range. A field that the page doesn't know is ignored, so one that's misspelled by hand can lose a minimum or an announcement. Forms check their values when they're submitted.
 
 These are only tested:
 
