@@ -44,3 +44,51 @@ I don't count these as bugs, and README.md gives the rule behind most of them. I
 8. **Of two tabs' saves at the same instant, one was lost,** with no message. One person is unlikely to manage that.
 
 These settled rules did as README.md says: a month-long window excused a month at 100% failure, a day's outage in a region added after closing earned nothing, and changing USD to JPY turned $5,775.00 into ¥5,775.
+
+## 8 January 2027, a second review, at 421abd4
+
+I found two more bugs, and no wrong arithmetic. The code hasn't changed since the review above, so its bug and its questions are still open.
+
+### What I tried
+
+All of it was on the released page, in Chromium, and chosen to go where the first review didn't.
+
+- **The written figures,** against a separate minute-by-minute count on 60 generated months. All 650 itemized lines, 159 close-up sums, 131 times at which an allowance ran out, 360 distances to the next level and 360 letters agreed.
+- **PDFs,** by eye and by their text: a statement from dark mode with four-place figures, one with 310 customers and 162 outages, and short and long letters. No customer or outage was missing.
+- **Undo and Redo,** in a random run of 277 edits, issues, withdrawals, fresh starts, undos and redos. Each gave back exactly the book that it should.
+- **Interruptions:** killing the browser just after closing a month, going offline, coming Back to a tab after another had saved, a tab from before minimums left open, and a saved book that's damaged twice.
+- **Entry:** dates typed by key or left half typed, an hour that daylight saving skips, decimal commas in seven locales, a held Enter, double taps on a phone's screen, a double click on Save with a Remove button behind it, and removing from a sorted list.
+- **Two tabs** that clash over a plan's levels, or an outage's regions, times or window. Each time, the second Save asked which to keep.
+
+### Bug 1: a letter that's printed to PDF holds every other customer's fee and credit
+
+**Input.** In the example's December, open the letter to Tidewater Games. While it's open, print from the browser to a PDF. Open that in Chromium's viewer, select all, copy, and paste it anywhere.
+
+**Right answer.** The PDF has that letter and nothing else. It looks like a letter that's ready to send, with even the buttons left off, and one customer mustn't be given what the others pay.
+
+**What it did.** The PDF shows the letter, and then three pages that look blank. But the whole statement is in it, out of sight. The pasted text has every customer's name, plan, fee and credit, such as "Halcyon Bank", "Enterprise, $18,000.00 a month" and "$4,500.00", and every region's outages. Nothing warns the sender.
+
+It happens in open and closed months, with background graphics on or off. With 300 more customers, one letter's PDF had 21 pages and named them all. **Copy the letter** gives only the letter.
+
+### Bug 2: after a second unreadable book, the menu downloads the first one
+
+This is much less likely, since the saved book has to be damaged twice. I did that by cutting off its last character in the browser's storage, and reloading.
+
+**Input.**
+
+1. Change a title in the example, and damage the saved book. Choose "Download what couldn't be read", mend the file, and restore it.
+2. End "Queue backlog" at 20:00, and close December, with $7,325.00 due.
+3. Damage the saved book again. The example is shown. Change anything in it, such as by removing "Cold caches".
+4. Choose "Download what couldn't be read", mend the file, and restore it.
+
+**Right answer.** The file is the book from step 3, so December comes back closed, with $7,325.00 issued. README.md says "Saved data that can't be read can be downloaded from the menu, to mend and restore", and the first time, that holds even after a change to the example.
+
+**What it did.** It gave the old book from step 1, with no warning, and did so after a reload too. December came back open, with $5,775.00 due, so the edit and the record of what was issued were gone. The newer book is still in the browser's storage, but the page offers no way to get it. Before the change in step 3, the download was right.
+
+### For the owner to decide
+
+I don't count these as bugs.
+
+1. **A tab that's left open over an upgrade shows old figures without a word.** After a new tab gave Standard a minimum of $100.00 and had $5,790.00 due, a tab from before minimums still had $5,775.00. It couldn't overwrite anything, but said only "Your changes couldn't be saved on this device". Should it ask to be reloaded?
+2. **The CSV changes a name that begins with a sign such as - or @,** so "@Home" is written as `'@Home`. That keeps a spreadsheet from running it as a formula, but a billing import that matches by name would miss that customer. README.md doesn't mention it.
+3. **On a phone, the offer to undo a removal can cover a form's Save** for its ten seconds. At 390 by 800 px, a tap on the plan form's Save hit the offer instead, close to its Undo, and nothing was saved.
