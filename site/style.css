@@ -88,4 +88,8 @@ dialog.editor h2 { margin-bottom: 1rem; }
   main { max-width: none; margin: 0; padding: 0; border: 0; box-shadow: none; }
   .part { break-inside: avoid; }
   .screen-only { display: none !important; }
+
+  /* An open dialog, such as a letter, is printed alone. The look only covers the rest of the page,
+     whose text could then be copied out of a PDF. */
+  :has(dialog[open]) > :not(dialog[open], :has(dialog[open])) { display: none !important; }
 }

@@ -46,5 +46,5 @@ test "no other dialog is printed with the page hidden behind it" {
   tab = open_tab("/")
   for button in each(openers) { tab.click(button) }
   tab.set_printing(true)
-  expect tab.texts(css("body")) == tab.texts(css("dialog"))
+  expect tab.texts(css("body")).join("") == tab.texts(css("dialog")).join("")
 }
