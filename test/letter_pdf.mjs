@@ -1,6 +1,6 @@
 #!/usr/bin/env node
 // Prints the built page to A4 PDFs in Chromium, and reads their text back. A page test has the print
-// styles, but can't count sheets of paper, or see what a PDF keeps out of sight.
+// styles, but can't count sheets of paper, see what a PDF keeps out of sight, or copy a selection.
 import assert from "node:assert/strict";
 import { spawn } from "node:child_process";
 import { once } from "node:events";
@@ -131,6 +131,17 @@ try {
     const statement = (await print(false)).join("");
     for (const words of inStatement) assert.ok(statement.includes(squeeze(words)), `The statement lacks ${words}.`);
   }
+
+  // The offer to undo this names a customer, and is drawn inside the letter's dialog.
+  for (const label of ["Contracts", "Remove Maison Verte", "Statement", "Letter to Tidewater Games"]) await click(label);
+  await until(`!!document.querySelector("dialog[open] .toast")`);
+  await send("Emulation.setFocusEmulationEnabled", { enabled: true });
+  await send("Browser.grantPermissions", { permissions: ["clipboardReadWrite"] });
+  await send("Input.dispatchKeyEvent", { type: "keyDown", commands: ["selectAll", "copy"] });
+  const expression = `navigator.clipboard.read().then(([item]) =>
+    Promise.all(["text/plain", "text/html"].map(async (type) => (await item.getType(type)).text())))`;
+  const { result } = await send("Runtime.evaluate", { expression, awaitPromise: true, returnByValue: true });
+  for (const copied of result.value) assert.equal(squeeze(copied.replace(/<[^>]*>/g, "")), squeeze(letter));
 } finally {
   chromium.kill();
   await exited;
