@@ -1,6 +1,6 @@
 // What's in a form isn't lost until the person cancels it.
 import test_tabs { BrowserTab, css, open_tab, wait }
-import ./steps { errors }
+import ./steps { change_contract, change_outage, dues, enter_minimum, errors, minimums, totals }
 
 with test_tabs
 
@@ -113,4 +113,54 @@ test "no control moves while the mouse is down, as each mistake of a refused Sav
     expect tab.bounding_boxes(controls) == boxes
     tab.pointer_up()
   }
+}
+
+test "an outage's form keeps the end that another tab saved before it removed the outage" {
+  (first, second) = (open_tab("/"), open_tab("/"))
+  first.click("Outages")
+  first.click("Edit Queue backlog")
+  first.type("What happened", "Queue backlog, part 1")
+  if each(false, true) { first.hide() }
+  change_outage(second, "Queue backlog", "Ended (UTC)", "2026-12-27T20:00")
+  second.click("Outages")
+  second.click("Remove Queue backlog")
+  first.show()
+  expect first.value("What happened") == "Queue backlog, part 1"
+  expect first.value("Ended (UTC)") == "2026-12-27T20:00"
+
+  first.click("Save")
+  expect totals(second) == ["74.3 min", "45.2 min", "19.65 min"]
+  expect second.has_text(css(".verdict"), "$7,325.00 is due to 5 customers.")
+  expect second.is_visible("Queue backlog, part 1")
+}
+
+test "a customer's form keeps the fee that another tab saved before it removed the customer" {
+  (first, second) = (open_tab("/"), open_tab("/"))
+  first.click("Contracts")
+  first.click("Edit Kite & Anchor")
+  change_contract(second, "Edit Kite & Anchor", "Monthly fee (USD)", "3000")
+  second.click("Remove Kite & Anchor")
+  expect first.value("Monthly fee (USD)") == "3000.00"
+  first.click("Save")
+  expect dues(second)[5..] == ["$300.00", "$5,835.00"]
+}
+
+// Adds a plan called Gold, which has no customers and so can be removed.
+fn add_gold(tab: BrowserTab) {
+  tab.click("Contracts")
+  tab.click("Add plan")
+  tab.type("Name", "Gold")
+  tab.type("Credit (% of fee), level 1", "5")
+  tab.click("Save")
+}
+
+test "a plan's form keeps the minimum that another tab saved before it removed the plan" {
+  (first, second) = (open_tab("/"), open_tab("/"))
+  add_gold(first)
+  first.click("Edit Gold")
+  enter_minimum(second, "Gold", "100")
+  second.click("Remove Gold")
+  expect first.value(minimum) == "100.00"
+  first.click("Save")
+  expect minimums(second) == ["At least $100.00"]
 }
