@@ -1,6 +1,8 @@
 // What's in a form isn't lost until the person cancels it.
 import test_tabs { BrowserTab, css, open_tab, wait }
-import ./steps { change_contract, change_outage, dues, enter_minimum, errors, minimums, totals }
+import ./steps {
+  add_region, change_contract, change_outage, dues, enter_minimum, errors, minimums, totals,
+}
 
 with test_tabs
 
@@ -163,4 +165,74 @@ test "a plan's form keeps the minimum that another tab saved before it removed t
   expect first.value(minimum) == "100.00"
   first.click("Save")
   expect minimums(second) == ["At least $100.00"]
+}
+
+// For each kind of record, one that can be removed, and two new entries for each of its fields.
+table removable(form: Form) -> (Text, List<(Text, Text, Text)>)? {
+  :outage   => (
+    "Kernel patching",
+    [
+      ("What happened", "Ours", "Theirs"),
+      ("Started (UTC)", "2026-12-08T17:00", "2026-12-08T17:30"),
+      ("Ended (UTC)", "2026-12-08T20:00", "2026-12-08T20:30"),
+      ("Requests that failed (%)", "1.25", "2.75"),
+      ("Window closed (UTC)", "2026-12-08T21:00", "2026-12-08T21:30"),
+      ("Customers were told (UTC)", "2026-12-02T10:00", "2026-12-08T10:00"),
+    ],
+  )
+  :region   => ("Brazil", [("Name", "Ours", "Theirs")])
+  :plan     => ("Gold", [("Name", "Ours", "Theirs"), ("Credit (% of fee), level 1", "1.25", "2.75"), (minimum, "1.25", "2.75")])
+  :customer => ("Maison Verte", [("Name", "Ours", "Theirs"), ("Monthly fee (USD)", "1.25", "2.75")])
+  :terms    => none
+}
+
+// Which of a form's fields are typed in before another tab changes them all.
+type Typed = nothing | first | everything
+
+// The open form's fields with what they hold, and its boxes that are checked.
+fn controls(tab: BrowserTab) -> List<Text> {
+  screen = tab.screen()
+  lines = screen.lines()
+  first = lines.find_where(line => line.has('<')) else panic("a form is open")
+  lines[first..].filter(line => line.has('<') or line.contains(", on]")).map(line => "{line}")
+}
+
+test "whatever either tab changed, a form stays as it was at a removal, and Save stores just that" {
+  set_time_limit(120s)
+  (form, typed) = (each(Form.all), each(Typed.all))
+  (name, entries) = removable(form) else return
+  (first, second) = (open_tab("/"), open_tab("/"))
+  if form == :region { add_region(first, name) }
+  if form == :plan { add_gold(first) }
+  for tab in [first, second] {
+    tab.click(form.sheet)
+    tab.click("Edit {name}")
+  }
+
+  for i, (field, ours, theirs) in entries {
+    if typed == :everything or (typed == :first and i == 0) { first.type(field, ours) }
+    second.type(field, theirs)
+  }
+
+  if form is :outage | :customer { second.click("US East") }
+  if form == :customer { second.type("Plan", "Enterprise") }
+  if form == :plan {
+    second.click("Add level")
+    second.type("Uptime below (%), level 2", "99")
+    second.type("Credit (% of fee), level 2", "50")
+  }
+
+  second.click("Save")
+  shown = controls(first)
+
+  // Its removal is undone and made again, too.
+  for button in ["Remove Theirs", "Undo the last change", "Remove Theirs"] {
+    second.click(button)
+    expect controls(first) == shown
+  }
+
+  first.click("Save")
+  expect first.count(css("dialog")) == 0
+  second.click(if typed == :nothing { "Edit Theirs" } else { "Edit Ours" })
+  expect controls(second) == shown
 }
