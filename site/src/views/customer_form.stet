@@ -1,5 +1,6 @@
 import calls { Edit }
 import editing { Draft }
+import form_state
 import ../rules/books { Customer }
 import ../store
 import ../words
@@ -7,8 +8,8 @@ import ./forms { Field, FormButtons, FormDialog, RegionChoices }
 
 pub view CustomerForm(id: Int, on.close) {
   live saved = store.book.customers.first_where(it => it.id == id)
-  var original = @saved  // The form falls back on this if another tab removes the customer.
-  var draft = Draft.of(@saved else @original).preset((edit new) => if new.fee.value() is some(fee) {
+  live last = forms.last_saved(@saved)
+  var draft = Draft.of(@last.record).preset((edit new) => if new.fee.value() is some(fee) {
     // Only what's shown differs, or this would clash with another tab's change to the fee.
     editing.enter(edit new.fee, "{fee}", shown: words.plain_money(fee, store.book.terms.currency))
   } else {
@@ -17,16 +18,23 @@ pub view CustomerForm(id: Int, on.close) {
     if store.book.regions is [only] { new.regions.set([only.id]) }
   })
 
-  fn save(change: Edit<Customer?>) {
-    forms.submit(book => book.save_customer(forms.entered(change)))
+  fn save(entries: Customer?) {
+    forms.submit(book => book.save_customer(forms.entered(entries)))
     on.close()
   }
+
+  fn save_edit(change: Edit<Customer?>) { save(form_state.typed(change)) }
 
   <FormDialog
     title={if @saved is none { "New customer" } else { "Edit customer" }}
     on.close={on.close()}
   >
-    <form id="editor" key={id} edits={edit @draft} on.submit={save(form)}>
+    <form
+      id="editor"
+      key={id}
+      edits={edit @draft}
+      on.submit={if @saved is none { save(form) } else { save_edit(form) }}
+    >
       <label>"Name" <input value={edit @draft.name} autofocus/></label>
       <div class="pair">
         <Field label="Plan">

@@ -10,8 +10,23 @@ import ../store
 import ../words
 
 // A form's draft is optional, since it may be adding, but a preset id means that it's always there.
-pub fn entered<T: Owned + Copy>(change: calls.Edit<T?>) -> T {
-  form_state.typed(change) else panic("a form that has an id isn't blank")
+//
+// A form takes it as an Edit only while its record is in the book. That stops a press once to point
+// out another tab's change, and a record that was removed has nothing left to clash with.
+pub fn entered<T: Owned>(take draft: T?) -> T {
+  draft else panic("a form that has an id isn't blank")
+}
+
+// A record as it was last saved, which its form goes on from if another tab removes it.
+pub helper last_saved<T: Copy + Owned + Equal>(saved: T?) {
+  var kept = saved
+  pub live record = saved else @kept
+
+  task keep {
+    restart on saved
+
+    if saved is not none { @kept = saved }
+  }
 }
 
 // If the book refuses the change, the form stays open and says why.

@@ -1,6 +1,7 @@
 // Adds an outage, or changes one.
 import calls { Edit }
 import editing { Draft }
+import form_state
 import widgets/toasts
 import ../rules/books { Book }
 import ../rules/outages { NoticeHours, Outage }
@@ -12,8 +13,8 @@ import ./forms { Field, FormButtons, FormDialog, RegionChoices }
 
 pub view OutageForm(id: Int, on.close) {
   live saved = store.book.outages.first_where(it => it.id == id)
-  var original = @saved  // The form falls back on this if another tab removes the outage.
-  var draft = Draft.of(@saved else @original).preset((edit new) => if @original is none {
+  live last = forms.last_saved(@saved)
+  var draft = Draft.of(@last.record).preset((edit new) => if @last.record is none {
     new.id.set(id)
     new.share.set(100)
     if store.book.regions is [only] { new.regions.set([only.id]) }
@@ -28,7 +29,7 @@ pub view OutageForm(id: Int, on.close) {
       key={id}
       edits={edit @draft}
       on.submit={
-        save(form)
+        if @saved is none { save(form) } else { save_edit(form) }
         on.close()
       }
     >
@@ -115,8 +116,8 @@ fn rulings(outage: Outage, book: Book) -> List<Text> {
 }
 
 // An outage that's in another month takes the page there, so that it doesn't seem to vanish.
-fn save(change: Edit<Outage?>) {
-  outage = forms.entered(change)
+fn save(entries: Outage?) {
+  outage = forms.entered(entries)
   forms.submit(book => {
     book.save_outage(outage)
     if outage.span.shared_with(span_of(book.month)) is none {
@@ -128,3 +129,5 @@ fn save(change: Edit<Outage?>) {
     toasts.show("Saved “{outage.title}” in {words.month(store.book.month)}.")
   }
 }
+
+fn save_edit(change: Edit<Outage?>) { save(form_state.typed(change)) }

@@ -1,5 +1,6 @@
 import calls { Edit }
 import editing { Draft }
+import form_state
 import icons { Icon }
 import ../rules/credits { Level, Plan }
 import ../store
@@ -8,8 +9,8 @@ import ./forms { Field, FormButtons, FormDialog }
 
 pub view PlanForm(id: Int, on.close) {
   live saved = store.book.plans.first_where(it => it.id == id)
-  var original = @saved  // The form falls back on this if another tab removes the plan.
-  var draft = Draft.of(@saved else @original).preset((edit new) => if @original is none {
+  live last = forms.last_saved(@saved)
+  var draft = Draft.of(@last.record).preset((edit new) => if @last.record is none {
     new.id.set(id)
     new.levels.add().below.set(store.book.terms.target)
   } else if new.minimum.value() is some(minimum) {
@@ -18,13 +19,20 @@ pub view PlanForm(id: Int, on.close) {
     editing.enter(edit new.minimum, "{minimum}", shown: shown)
   })
 
-  fn save(change: Edit<Plan?>) {
-    forms.submit(book => book.save_plan(forms.entered(change)))
+  fn save(entries: Plan?) {
+    forms.submit(book => book.save_plan(forms.entered(entries)))
     on.close()
   }
 
+  fn save_edit(change: Edit<Plan?>) { save(form_state.typed(change)) }
+
   <FormDialog title={if @saved is none { "New plan" } else { "Edit plan" }} on.close={on.close()}>
-    <form id="editor" key={id} edits={edit @draft} on.submit={save(form)}>
+    <form
+      id="editor"
+      key={id}
+      edits={edit @draft}
+      on.submit={if @saved is none { save(form) } else { save_edit(form) }}
+    >
       <label>"Name" <input value={edit @draft.name} autofocus/></label>
       <p class="muted">"A customer gets the largest credit of the levels that were reached."</p>
       for i in 0..@draft.levels.size {
