@@ -242,6 +242,51 @@ test "a backup whose minimum the form would refuse changes nothing" {
   expect tab.is_visible("That isn't a backup from this page, so nothing has changed.")
 }
 
+test "a backup with a misspelled field is refused by name, before anything is asked or changed" {
+  var book = example_book()
+  book.close_month(book.month, january_8)
+  (open, closed) = (json.encode(example_book()), json.encode(book))
+  (before, issues) = closed.cut_text(`"closed"`)
+  (backup, field) = each(
+    (
+      open.replace(upgrade_notice, upgrade_notice.replace("announcement", "anouncement")),
+      "anouncement",
+    ),
+    (open.replace(`"Standard"`, `"Standard","minimun":100`), "minimun"),
+    (
+      before + `"closed"` + (issues else "").replace(`"Standard"`, `"Standard","minimun":100`),
+      "minimun",
+    ),
+  )
+  tab = open_tab("/")
+  drop_backup(tab, backup)
+  expect tab.is_visible(
+    "That backup has an unknown field called “{field}”, so nothing has changed."
+  )
+  expect dues(tab)[6] == "$5,775.00" and stamp(tab) is none
+  expect tab.is_disabled("Undo the last change") and tab.stored(:unsent, "book") is none
+}
+
+// The announcement of "Database upgrade", as a backup has it.
+const upgrade_notice = `,"announcement":{"window":{"from":"2026-12-10T02:00","to":"2026-12-10T03:00"},"sent":"2026-12-02T09:00"}`
+
+test "an optional field can be added to a backup by hand, or left out" {
+  (was, now, total) = each(
+    (`"Standard"`, `"Standard","minimum":100`, "$5,790.00"),
+    (upgrade_notice, "", "$14,200.00"),
+  )
+  tab = open_tab("/")
+  drop_backup(tab, json.encode(example_book()).replace(was, now))
+  expect tab.is_visible("Restored the backup.") and dues(tab)[6] == total
+}
+
+test "a saved book with an unknown field still opens" {
+  tab = open_tab("/")
+  tab.store(:unsent, "book", json.encode(example_book()).replace(`"Europe"`, `"EU","color":"blue"`))
+  tab.reload()
+  expect tab.is_visible("EU") and dues(tab)[6] == "$5,775.00"
+}
+
 // 200 customers and 36 closed months, each with 20 outages and one correction. The ids are as long
 // as those that the page gives.
 fn three_years(minimum: Fee?) -> Book {
