@@ -167,5 +167,7 @@ pub fn bad_backup(fault: BadBackup) -> Text {
     :unreadable => "That isn't a backup from this page, so nothing has changed."
     :repeats(records, name) =>
       "That backup has two {records} called “{name}”, so nothing has changed."
+    :unknown_field(name) =>
+      "That backup has an unknown field called “{name}”, so nothing has changed."
   }
 }

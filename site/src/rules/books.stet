@@ -9,6 +9,7 @@ import ./outages { NoticeHours, Outage }
 import ./spans { Month, Span, span_of }
 import ./statements { Statement }
 import ./units { Name, RegionId, Regions }
+import ./unknown_fields { unknown_field }
 import ./uptime { Target }
 
 pub type Currency = Text
@@ -93,18 +94,22 @@ pub fn are_distinct(ids: [Int]) -> Bool {
 fn is_same_name(a: Str, b: Str) -> Bool { unicode.name_key(a) == unicode.name_key(b) }
 
 // Why a backup isn't restored.
-pub type BadBackup = unreadable | repeats(records: Text, name: Text)
+pub type BadBackup = unreadable | repeats(records: Text, name: Text) | unknown_field(name: Text)
 
-// A backup may have been edited by hand, so its names are held to the forms' rule. That isn't one
-// of the book's own claims, since a saved book that breaks it still has to open.
+// A backup may have been edited by hand, so its names are held to the forms' rule, and it may have
+// no field that would be dropped. A saved book that breaks those rules still has to open.
 pub fn read_backup(text: Str) -> Book fails BadBackup {
-  claim succeeds == (json.try_decode<Book>(text) is some(book) and has_own_names(book))
+  claim succeeds
+    == (json.try_decode<Book>(text) is some(book)
+      and has_own_names(book)
+      and unknown_field(text, book) is none)
   claim if succeeds { json.try_decode<Book>(text) == result }
 
   book = json.try_decode<Book>(text) else fail BadBackup.unreadable
   refuse_repeats("regions", book.regions.map(it => it.name))
   refuse_repeats("plans", book.plans.map(it => it.name))
   refuse_repeats("customers", book.customers.map(it => it.name))
+  if unknown_field(text, book) is some(name) { fail BadBackup.unknown_field(name) }
   book
 }
 

@@ -152,17 +152,17 @@ fn with_field_anywhere(backup: Str, name: Str, value: Str) -> List<Text> {
   backups
 }
 
-// The JSON library's strict reader says which fields a book has.
+// This goes by the JSON library's strict reader, which the page doesn't use.
+fn has_only_known_fields(backup: Str) -> Bool {
+  _ = json.decode_strict<Book>(backup) catch _ { return false }
+  true
+}
+
 fn expect_nothing_to_be_dropped(name: Str, value: Str) {
   for backup in with_field_anywhere(json.encode(full_book()), name, value) {
     expected: Text? = if json.try_decode<Book>(backup) is none {
       "That isn't a backup from this page, so nothing has changed."
-    } else if {
-      _ = json.decode_strict<Book>(backup)
-      true
-    } catch _ {
-      false
-    } {
+    } else if has_only_known_fields(backup) {
       none
     } else {
       "That backup has an unknown field called “{name}”, so nothing has changed."
@@ -179,6 +179,12 @@ test "a field with any name, at any depth, is restored or else refused" (name: T
 test "so is a field that belongs somewhere else, or that looks like a path" {
   name = each("announcement", "minimum", "closed", "is_example", "id", "Name", "", "plans[0].id")
   expect_nothing_to_be_dropped(name, each("null", "100", "[]", `{"a":1,"a":2}`))
+}
+
+test "so is one that's nested very deep, or holds odd text" {
+  depth = each(150, 20_000)
+  value = each(`"\ud800"`, "1e999", `"\x"`, "01", "\"\t\"")
+  expect_nothing_to_be_dropped("note", "[".repeat(depth) + value + "]".repeat(depth))
 }
 
 test "a null still stands for an optional field that's left out, and hides no unknown field" {
