@@ -6,7 +6,7 @@ import ./rules/outages { Announcement, Outage }
 import ./rules/spans { Minute, Span, span_of }
 import ./views/steps {
   change_contract, change_outage, close_month, dues, enter_minimum, everything_issued, fill_outage,
-  issue_correction, minimums, notices, stamp, totals, withdraw,
+  issue_correction, minimums, notices, stamp, totals, unreadable_download, withdraw,
 }
 
 with test_tabs
@@ -111,6 +111,39 @@ test "a book that can't be read can still be downloaded, after the example has b
   tab.click("More")
   tab.click("Download what couldn't be read")
   expect tab.downloads()[0].text() == "a year of outages, damaged"
+}
+
+// Cuts the last character off the saved book, and gives what's left.
+fn damage(tab: BrowserTab) -> Text {
+  whole = tab.stored(:unsent, "book") else panic("a book is saved")
+  damaged = whole[..whole.size - 1]
+  tab.store(:unsent, "book", damaged)
+  tab.reload()
+  damaged
+}
+
+test "a book that's damaged again is downloaded with all that was done since the first time" {
+  set_time_limit(120s)
+  tab = open_tab("/")
+  change_outage(tab, "Retry storm", "What happened", "Storm")
+  first = damage(tab)
+  expect unreadable_download(tab) == first
+  drop_backup(tab, first + "\}")
+  change_outage(tab, "Queue backlog", "Ended (UTC)", "2026-12-27T20:00")
+  close_month(tab)
+
+  for (was, now) in [("Storm", "Second storm"), ("Second storm", "Third storm")] {
+    change_outage(tab, was, "What happened", now)
+    latest = damage(tab)
+    tab.click("Outages")
+    tab.click("Remove Cold caches")
+    expect unreadable_download(tab) == latest
+    tab.reload()
+    expect unreadable_download(tab) == latest
+    drop_backup(tab, latest + "\}")
+    tab.click("Replace")
+    expect dues(tab)[6] == "$7,325.00" and stamp(tab) == "Issue 1, of 1 March 2027"
+  }
 }
 
 // The example's backup, with a record typed in after the one that ends with `last`.

@@ -2,7 +2,7 @@
 import json
 import test_tabs { BrowserTab, css, open_tab }
 import ./rules/example { example_book }
-import ./views/steps { close_month, errors, fill_outage, totals }
+import ./views/steps { close_month, errors, fill_outage, totals, unreadable_download }
 
 with test_tabs
 
@@ -178,16 +178,10 @@ test "an unreadable book can be downloaded just as it was, before and after any 
   whole = stored_book(tab)
   damaged: Text = each(whole.replace(`"plan":2`, `"plan":9`), whole.replace("]\}", "]"))
   tab.store(:unsent, "book", damaged)
-  expect download_unreadable(tab) == damaged
+  expect unreadable_download(tab) == damaged
   tab.click(begin(tab, each(Change.all)))
   tab.reload()
-  expect download_unreadable(tab) == damaged
-}
-
-fn download_unreadable(tab: BrowserTab) -> Text? {
-  tab.click("More")
-  tab.click("Download what couldn't be read")
-  tab.downloads().last()?.text()
+  expect unreadable_download(tab) == damaged
 }
 
 test "the browser asks before leaving just while some change isn't stored" {

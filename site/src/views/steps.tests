@@ -152,3 +152,9 @@ pub fn open_book(book: Book) -> BrowserTab {
   tab.store(:unsent, "book", json.encode(book))
   tab
 }
+
+pub fn unreadable_download(tab: BrowserTab) -> Text? {
+  tab.click("More")
+  tab.click("Download what couldn't be read")
+  tab.downloads().last()?.text()
+}
