@@ -184,6 +184,44 @@ test "an unreadable book can be downloaded just as it was, before and after any 
   expect unreadable_download(tab) == damaged
 }
 
+test "after any run of unreadable books, every tab downloads the latest, and none is erased" {
+  set_time_limit(120s)
+  (tab, other) = (open_tab("/"), open_tab("/"))
+
+  // The same damage may come back, and the tenth book sorts before the second.
+  run = each("AABACBCA", "ABCDEFGHIJKB").chars.map(letter => "damaged {letter}")
+  for text in run {
+    tab.store(:unsent, "book", text)
+    tab.reload()
+    tab.click(begin(tab, :removal))
+    expect unreadable_download(other) == text
+  }
+
+  tab.reload()
+  expect unreadable_download(tab) == run.last()
+  kept = tab.stored_keys(:unsent).filter_map(key => tab.stored(:unsent, key))
+  for text in run { expect kept.count(it => it == text) == 1 }
+}
+
+test "the latest unreadable book is found among those that were set aside before an upgrade" {
+  tab = open_tab("/")
+  tab.store(:unsent, "book.unread", "first")
+  tab.store(:unsent, "book.unread.2", "second")
+  tab.reload()
+  expect unreadable_download(tab) == "second"
+}
+
+test "with storage full, the latest unreadable book is downloaded, and none is erased" {
+  tab = open_tab("/")
+  latest = each("first", "second", "third")
+  stored = [("book.unread", "first"), ("book.unread.2", "second"), ("book", latest)]
+  for (key, text) in stored { tab.store(:unsent, key, text) }
+  tab.set_storage_full(true)
+  tab.click(begin(tab, :removal))
+  expect unreadable_download(tab) == latest
+  for (key, text) in stored { expect tab.stored(:unsent, key) == text }
+}
+
 test "the browser asks before leaving just while some change isn't stored" {
   tab = open_tab("/")
   button = begin(tab, each(Change.all))
