@@ -1,6 +1,6 @@
 // Nothing that has been entered is lost, whatever other tabs or the browser's storage do.
 import json
-import test_tabs { BrowserTab, css, open_tab }
+import test_tabs { BrowserTab, css, open_tab, wait }
 import ./rules/example { example_book }
 import ./views/steps { close_month, errors, fill_outage, totals, unreadable_download }
 
@@ -194,6 +194,7 @@ test "after any run of unreadable books, every tab downloads the latest, and non
     tab.store(:unsent, "book", text)
     tab.reload()
     tab.click(begin(tab, :removal))
+    wait(2s)  // A browser drops the eleventh download of a burst.
     expect unreadable_download(other) == text
   }
 
