@@ -156,3 +156,32 @@ test "the end that's offered follows the start until that field is left" {
     expect tab.value("Ended (UTC)") == start
   }
 }
+
+const out_of_order = "The end has to come after the start."
+
+test "an end that's too early stops being called so once the start is moved before it" {
+  tab = open_tab("/")
+  tab.click("Outages")
+  tab.click("Edit Queue backlog")
+  tab.type("Ended (UTC)", "2026-12-27T19:00")
+  tab.click("Save")
+  expect errors(tab) == [out_of_order]
+  tab.type("Started (UTC)", "2026-12-27T19:00")
+  expect errors(tab) == [out_of_order]
+  tab.type("Started (UTC)", "2026-12-27T18:30")
+  expect errors(tab).is_empty() and tab.is_focused("Started (UTC)")
+  tab.click("Save")
+  expect totals(tab) == ["74.3 min", "46.1 min", "19.65 min"]
+  expect tab.has_text(css(".verdict"), "$7,325.00 is due")
+}
+
+test "so does a window's, once it's opened earlier" {
+  tab = open_tab("/")
+  tab.click("Outages")
+  tab.click("Edit Database upgrade")
+  tab.type("Window closed (UTC)", "2026-12-10T01:30")
+  tab.click("Save")
+  expect errors(tab) == [out_of_order]
+  tab.type("Window opened (UTC)", "2026-12-10T01:00")
+  expect errors(tab).is_empty()
+}
