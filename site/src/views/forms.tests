@@ -236,3 +236,62 @@ test "whatever either tab changed, a form stays as it was at a removal, and Save
   second.click(if typed == :nothing { "Edit Theirs" } else { "Edit Ours" })
   expect controls(second) == shown
 }
+
+// Each mistake that a form can be mended of in some other way than the field that was wrong, or
+// that only the book can find.
+type Mistake = early_end | early_close | region_name | plan_name | customer_name | lost_region
+
+// Opens a form, and makes that mistake in it.
+fn make(mistake: Mistake) -> BrowserTab {
+  (form, field, entry) = match mistake {
+    :early_end => (Form.outage, "Ended (UTC)", "2026-12-08T17:00")
+    :early_close => (Form.outage, "Window closed (UTC)", "2026-12-08T17:00")
+    :region_name => (Form.region, "Name", "US East")
+    :plan_name => (Form.plan, "Name", "Enterprise")
+    :customer_name => (Form.customer, "Name", "Maison Verte")
+    :lost_region => (each(Form.outage, Form.customer), "", "")
+  }
+
+  tab = begin(form)
+  if mistake == :lost_region {
+    other = open_tab("/")
+    add_region(other, "Brazil")
+    tab.click("Brazil")
+    other.click("Remove Brazil")
+  } else {
+    tab.type(field, entry)
+  }
+
+  tab
+}
+
+fn mend(tab: BrowserTab, mistake: Mistake) {
+  (earlier, later) = ("2026-12-08T16:59", "2026-12-08T18:01")
+  match mistake {
+    :early_end | :early_close => {
+      (start, end) = if mistake == :early_end {
+        ("Started", "Ended")
+      } else {
+        ("Window opened", "Window closed")
+      }
+
+      (field, entry) = each((start, earlier), (end, later))
+      tab.type("{field} (UTC)", entry)
+    }
+    :region_name | :plan_name | :customer_name => tab.type("Name", "Our work")
+    :lost_region => tab.click("A removed region")
+  }
+}
+
+test "a refusal's message stays until its mistake is mended, by any field, and no longer" {
+  set_time_limit(120s)
+  mistake = each(Mistake.all)
+  tab = make(mistake)
+  tab.click("Save")
+  wait(1s)
+  expect errors(tab).size == 1
+  mend(tab, mistake)
+  expect errors(tab).is_empty() and tab.count(css("[aria-invalid=true]")) == 0
+  tab.click("Save")
+  expect tab.count(css("dialog")) == 0
+}
