@@ -31,7 +31,16 @@ pub helper last_saved<T: Copy + Owned + Equal>(saved: T?) {
 
 // If the book refuses the change, the form stays open and says why.
 pub fn submit(make_change: pure fn(edit Book) fails Refusal) {
-  store.change(make_change) catch refusal { fail calls.invalid(words.refusal(refusal)) }
+  store.change(make_change) catch refusal {
+    fail calls.invalid(words.refusal(refusal), field: field_at_fault(refusal))
+  }
+}
+
+// A message that's shown with a field goes when that field is changed.
+table field_at_fault(refusal: Refusal) -> Str? {
+  :name_taken     => "name"
+  :no_such_region => "regions"
+  else            => none
 }
 
 // A dialog round a form whose id is "editor". A stray click, Escape or reload asks before it loses

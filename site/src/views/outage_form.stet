@@ -11,6 +11,18 @@ import ../store
 import ../words
 import ./forms { Field, FormButtons, FormDialog, RegionChoices }
 
+// Who says that two times are out of order. The form does when it refuses a Save, but its message
+// only goes when the end changes. So from the next edit on, the fields say it while it's true.
+type Warner = nobody | form | fields
+
+fn is_backward(span: Draft<Span>) -> Bool {
+  span.from.value() is some(from) and span.to.value() is some(to) and to <= from
+}
+
+fn warner_at_save(span: Draft<Span>) -> Warner {
+  if is_backward(span) { :form } else { :nobody }
+}
+
 pub view OutageForm(id: Int, on.close) {
   live saved = store.book.outages.first_where(it => it.id == id)
   live last = forms.last_saved(@saved)
@@ -19,6 +31,9 @@ pub view OutageForm(id: Int, on.close) {
     new.share.set(100)
     if store.book.regions is [only] { new.regions.set([only.id]) }
   })
+
+  var span_warner = Warner.nobody
+  var window_warner = Warner.nobody
 
   <FormDialog
     title={if @saved is none { "New outage" } else { "Edit outage" }}
@@ -29,12 +44,14 @@ pub view OutageForm(id: Int, on.close) {
       key={id}
       edits={edit @draft}
       on.submit={
+        @span_warner = warner_at_save(@draft.span)
+        @window_warner = warner_at_save(@draft.announcement.window)
         if @saved is none { save(form) } else { save_edit(form) }
         on.close()
       }
     >
       <label>"What happened" <input value={edit @draft.title} autofocus/></label>
-      <SpanFields from="Started" to="Ended" span={edit @draft.span}/>
+      <SpanFields from="Started" to="Ended" span={edit @draft.span} warner={edit @span_warner}/>
       <RegionChoices regions={store.book.regions} chosen={edit @draft.regions}/>
       <label>
         "Requests that failed (%)"
@@ -45,7 +62,12 @@ pub view OutageForm(id: Int, on.close) {
         "This was announced maintenance"
       </label>
       if @draft.announcement.is_on() {
-        <SpanFields from="Window opened" to="Window closed" span={edit @draft.announcement.window}/>
+        <SpanFields
+          from="Window opened"
+          to="Window closed"
+          span={edit @draft.announcement.window}
+          warner={edit @window_warner}
+        />
         <label>
           "Customers were told (UTC)"
           <input type="datetime-local" value={edit @draft.announcement.sent}/>
@@ -57,8 +79,17 @@ pub view OutageForm(id: Int, on.close) {
   </FormDialog>
 }
 
-view SpanFields(from: Str, to: Str, edit span: Draft<Span>) {
+view SpanFields(from: Str, to: Str, edit span: Draft<Span>, edit warner: Warner) {
   var is_end_following = false
+  var end_key = 0
+  live is_warning = @warner == :fields and is_backward(@span)
+
+  // A new key replaces the end's field, and the form's message goes with the old one.
+  fn take_over_warning(is_end_unchanged: Bool) {
+    if @warner != :form { return }
+    @warner = :fields
+    if is_end_unchanged { @end_key += 1 }
+  }
 
   // This saves typing the date twice. It can't be saved by mistake, since it has no length.
   // It's done as the start is typed, since a change on leaving it could shift the form in
@@ -77,11 +108,27 @@ view SpanFields(from: Str, to: Str, edit span: Draft<Span>) {
       <input
         type="datetime-local"
         value={edit @span.from}
-        on.input={suggest_end()}
+        on.input={
+          suggest_end()
+          take_over_warning(true)
+        }
         on.blur={@is_end_following = false}
       />
     </Field>
-    <Field label="{to} (UTC)"><input type="datetime-local" value={edit @span.to}/></Field>
+    <div>
+      <Field label="{to} (UTC)">
+        <input
+          type="datetime-local"
+          key={@end_key}
+          value={edit @span.to}
+          aria-invalid={if @is_warning { "true" } else { none }}
+          on.input={take_over_warning(false)}
+        />
+      </Field>
+      if @is_warning {
+        <small class="field-error">"The end has to come after the start."</small>
+      }
+    </div>
   </div>
 }
 

@@ -185,3 +185,32 @@ test "so does a window's, once it's opened earlier" {
   tab.type("Window opened (UTC)", "2026-12-10T01:00")
   expect errors(tab).is_empty()
 }
+
+test "after a refused Save, the message is there just while the times are out of order" {
+  (start, end) = each(("Started", "Ended"), ("Window opened", "Window closed"))
+  tab = open_tab("/")
+  tab.click("Outages")
+  tab.click("Edit Database upgrade")
+  tab.type("{end} (UTC)", "2026-12-10T01:30")
+  expect errors(tab).is_empty()
+
+  edits = [
+    (start, "01:30", true),
+    (end, "01:00", true),
+    (start, "00:30", false),
+    (end, "00:30", true),
+  ]
+  is_save_repeated = each(false, true)
+  tab.click("Save")
+  for (field, time, is_wrong) in edits {
+    tab.type("{field} (UTC)", "2026-12-10T{time}")
+    expect tab.value("{field} (UTC)") == "2026-12-10T{time}" and tab.is_focused("{field} (UTC)")
+    expect errors(tab) == if is_wrong { [out_of_order] } else { [] }
+    expect (tab.attribute("{end} (UTC)", "aria-invalid") == "true") == is_wrong
+    if is_wrong and is_save_repeated {
+      tab.click("Save")
+      expect errors(tab) == [out_of_order]
+        and tab.attribute("{end} (UTC)", "aria-invalid") == "true"
+    }
+  }
+}
