@@ -9,20 +9,26 @@ The first visit shows a made-up month. Change it, or press **Start your own**.
 1. Under **Contracts**, enter the uptime target, the notice that maintenance needs, and your regions, credit plans and customers.
 2. **Add outage** (or N) takes its times in UTC, its regions and the share of requests that failed. For maintenance, also give the announced window and when customers were told. A blank end follows the start as you type it.
 3. The **Statement** has each region's itemized total beside the allowance, the credits due, and how close each customer came to the next level, as in "16.98 min short of a 50% credit". Choose a line to see it drawn minute by minute.
-4. **Print** it, copy a letter for each customer, or download the credits as CSV.
+4. **Print** it, copy or print a letter for each customer, or download the credits as CSV.
 5. Once the credits have gone out, **Close the month**, so that it stays put.
 
 Ctrl+Z undoes a change, until you reload or another tab saves. Undo shows the month that was on show just before the change was first made, and Redo the one that was on show just after. The menu downloads and restores a backup.
 
 - **The month's chart names each line at its end,** and the allowance too, in a column where no line goes. Up to twelve regions each have their own color, and their own dashes or thickness for a printout. After that the strokes repeat.
+- **Printing from the browser with a letter open gives that letter alone,** with nothing out of sight in a PDF. Selecting all copies only the letter, too. Outages are listed by their titles, so keep customers' names out of those.
 - **The credits table fits** at every width from a phone's up, and on paper.
 - **Each tab shows its own month.** A new one opens where the last change was made. The Outages sheet links to each month in which an outage begins or ends.
 - **A tab that has missed another's changes** catches up, and asks you to try again. Browsers have no lock on this storage, so of two saves within a few milliseconds, one can be lost.
-- **A form keeps its entries** if another tab removes its record, and Save puts the record back.
+- **A tab needs reloading after an upgrade.** Until then it may show old figures, with no notice, and may not be able to save.
+- **A form keeps just what it was showing** if another tab removes its record, including that tab's earlier changes. Save puts that back.
+- **A refused Save's message goes when you change its field.** The one about times that are out of order goes as soon as they're in order, whichever you change, and comes back if they stop being.
 - **The browser asks before you leave** a half-filled form, or work that it had no room to store. A phone may not ask.
+- **A backup is the way to keep work that couldn't be stored.** Download one before you close or reload the tab.
 - **A backup that repeats a name is refused,** and nothing changes. That's two customers, plans or regions whose names the forms would call the same, whatever their case or the spaces around them. Outages may share a title. A book that's already saved with such a name still opens, and credits both customers until you rename or remove one, so do that before you back it up.
-- **Saved data that can't be read** can be downloaded from the menu, to mend and restore.
+- **A backup with a field that the page doesn't know is refused,** at any depth, and nothing changes. The message names one such field, unless the backup has another fault. An optional field may be left out, or be null.
+- **Saved data that can't be read** can be downloaded from the menu, to mend and restore. If that has happened more than once, the menu gives the latest. Earlier ones stay in the browser's storage, and take up room there.
 - **The CSV is UTF-8 with a byte-order mark,** which Excel needs. A billing import has to skip the mark.
+- **The CSV puts an apostrophe before a name that a spreadsheet would take for a formula,** so "@Home" is written as `'@Home`. An import that matches by name has to allow for that.
 
 ## A plan's minimum credit
 
@@ -33,9 +39,9 @@ A plan may have a **Minimum credit**, which takes the same amounts as a monthly 
 - **Only a credit that was raised is said to be,** in the table and in its letter. The statement's method mentions minimums only if one of its credits was raised.
 - **A closed month keeps the minimums that it was closed with,** for its corrections too. There, it's the full credit that's raised, and not what's still due.
 
-The ticket left these open, and the owner hasn't seen them yet.
+The owner has settled these.
 
-- **A minimum stops at the customer's fee,** since nobody is paid more than that month's fee. If your contracts promise the minimum even then, that rule has to change. With a minimum of $100.00, a fee of $60.00 is credited $60.00, and a fee of 0 nothing. Where that cuts a raise short, the table says "Raised to the minimum, capped at the fee", and the letter "That is raised to the plan's minimum of $100.00, capped at your fee."
+- **A minimum stops at the customer's fee,** since nobody is paid more than that month's fee. With a minimum of $100.00, a fee of $60.00 is credited $60.00, and a fee of 0 nothing. Where that cuts a raise short, the table says "Raised to the minimum, capped at the fee", and the letter "That is raised to the plan's minimum of $100.00, capped at your fee."
 - **A minimum is rounded as a credit is,** so that it can be paid. One of ¥100.50 is written as entered, and pays ¥101.
 
 ## Closing a month, and correcting it
@@ -48,7 +54,7 @@ The ticket left these open, and the owner hasn't seen them yet.
 - **Issue a correction** then records the next issue, from the outages as they stand. A customer's Due is only what was still owed, or zero, in the headline, the table, the letters and the CSV.
 - **A credit is never taken back,** or set against another customer or month. So what a customer is issued for a month adds up to the largest full credit in any of its issues.
 - **Withdraw** removes the latest issue, and the page forgets that it was paid. Withdrawing issue 1 reopens the month, under today's contracts.
-- **These are changes like any other,** for Undo, Redo, other tabs and backups. If another tab changes the book while you're being asked, nothing is recorded or withdrawn, and you're asked to try again.
+- **These are changes like any other,** for Undo, Redo, other tabs and backups. So Undo reopens a month without asking, if closing it was the last change. If another tab changes the book while you're being asked, nothing is recorded or withdrawn, and you're asked to try again.
 - **Starting afresh leaves no closed months,** and a book or a backup from before months could be closed has them all open.
 
 The owner has settled these.
@@ -110,7 +116,7 @@ These are proved, for every input, in site/src/rules.
 - Saving a region, outage, plan or customer replaces the one with its id, or else adds it last. Removing one takes out just that one. Everything else stays as it was, and in the same order. Saving the terms changes no record.
 - A save is refused just when its name is taken, or it refers to a missing region or plan. Outages may share a title. A removal is refused just when the record is in use, or is a region that a closed month has. A refusal changes nothing.
 - No outage or customer refers to a region or a plan that has gone, and no two records of a kind share an id.
-- A backup is accepted just when it can be read, and no two of today's regions, plans or customers have the same name.
+- A backup is accepted just when it can be read, no two of today's regions, plans or customers have the same name, and no unknown field was found in it. Finding those fields is only tested.
 
 **Closed months**
 
@@ -125,7 +131,7 @@ An issue that's withdrawn or undone no longer counts in these rules. If you had 
 
 The proofs cover a statement's figures, and the book (all that you've entered) while the page holds it. They don't cover what a form passes in, what's stored, Undo, which month and issue are on show, or what the page, a letter or the CSV writes out. Nor do they say that a calculation never panics, which is only tested, on generated outages and contracts.
 
-Saved data and backups are checked at run time, each time that they're read, for missing regions and plans, repeated ids and months, and values out of range. A field that the page doesn't know is ignored, so one that's misspelled by hand can lose a minimum or an announcement. Forms check their values when they're submitted.
+Saved data and backups are checked at run time, each time that they're read, for missing regions and plans, repeated ids and months, and values out of range. A field that the page doesn't know is refused in a backup, but ignored in what the browser has saved. Forms check their values when they're submitted.
 
 These are only tested:
 
@@ -136,6 +142,8 @@ These are only tested:
 - That the page passes in today's date in UTC, asks first, and does nothing if another tab has changed the book meanwhile.
 - Which contracts the Outages sheet and the outage form go by.
 - Which names count as the same, the reason that a refusal gives, that a refused backup changes nothing, and which months are listed as having outages.
+- That no field of a backup is dropped, and that whatever the page downloads is restored. Generated fields are put at every depth, and compared with the JSON library's strict reader.
+- That a letter is printed and copied with nothing else. Page tests read all that the print styles leave, and test/letter_pdf.mjs reads real PDFs and the clipboard, in Chromium alone.
 - Reading dates, and all that the page writes and draws, including the overview's sums and warnings, the close-ups, the notices of what's owed, the letters and the CSV. Page tests read those back, and compare them with figures that were worked out by hand, in months of each length, several currencies and two periods of notice.
 - That each of the chart's lines leads to its own name, and that nothing covers a name. That's measured in Chromium, at three widths and with the print styles. The colors were only looked at.
 - The forms, storage, undo, backups, two tabs at once, the print styles and fitting a phone. The credits table is measured at nine widths from 320 to 1,280 px, and with the print styles. Each kind of change is tried with storage that's full, unreadable, or newer than the tab knows. No form moves while the mouse is down, as a refused Save's mistakes are mended.
@@ -145,11 +153,13 @@ These are only tested:
 It needs Node 22.15 or later, and Chromium for a few tests.
 
     stet run --watch    # serves it at http://127.0.0.1:8080
-    stet test           # runs the tests
+    stet test           # runs the tests, and with --scripts prints a letter to PDF too
     stet prove          # proves the claims
     stet release        # writes the site to site/dist
 
 site/src/rules has the arithmetic, with no vars or views. Start at statements.stet, and follow it to ledgers.stet and overlaps.stet. closed_months.stet has issues and corrections. site/src/store.stet saves and undoes, site/src/issuing.stet asks before an issue is recorded or withdrawn, and site/src/views draws.
+
+A new optional field in the book needs a row in site/src/rules/unknown_fields.stet, or a backup that gives it as null is refused.
 
 An issue stores its contracts and outages, and its figures are worked out from those each time. So a later change to the arithmetic, such as to rounding, has to keep today's rules for the issues that are already saved.
 
