@@ -20,6 +20,7 @@ Ctrl+Z undoes a change, until you reload or another tab saves. Undo shows the mo
 - **Each tab shows its own month.** A new one opens where the last change was made. The Outages sheet links to each month in which an outage begins or ends.
 - **A tab that has missed another's changes** catches up, and asks you to try again. Browsers have no lock on this storage, so of two saves within a few milliseconds, one can be lost.
 - **A tab needs reloading after an upgrade.** Until then it may show old figures, with no notice, and may not be able to save.
+- **If another tab saves a record while you're editing it,** your next Save is stopped to point that out. Where you both changed a field, choose Keep mine or Use theirs, and then press Save again.
 - **A form keeps just what it was showing** if another tab removes its record, including that tab's earlier changes. Save puts that back.
 - **A refused Save's message goes when you change its field.** The one about times that are out of order goes as soon as they're in order, whichever you change, and comes back if they stop being.
 - **The browser asks before you leave** a half-filled form, or work that it had no room to store. A phone may not ask.
@@ -27,6 +28,7 @@ Ctrl+Z undoes a change, until you reload or another tab saves. Undo shows the mo
 - **A backup that repeats a name is refused,** and nothing changes. That's two customers, plans or regions whose names the forms would call the same, whatever their case or the spaces around them. Outages may share a title. A book that's already saved with such a name still opens, and credits both customers until you rename or remove one, so do that before you back it up.
 - **A backup with a field that the page doesn't know is refused,** at any depth, and nothing changes. The message names one such field, unless the backup has another fault. An optional field may be left out, or be null.
 - **Saved data that can't be read** can be downloaded from the menu, to mend and restore. If that has happened more than once, the menu gives the latest. Earlier ones stay in the browser's storage, and take up room there.
+- **If the saved book is damaged while a tab is open,** that tab keeps its own book, though the banner says that the example is shown. Its next change saves that book, and sets the damaged text aside.
 - **The CSV is UTF-8 with a byte-order mark,** which Excel needs. A billing import has to skip the mark.
 - **The CSV puts an apostrophe before a name that a spreadsheet would take for a formula,** so "@Home" is written as `'@Home`. An import that matches by name has to allow for that.
 
