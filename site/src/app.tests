@@ -1,7 +1,47 @@
 import test_tabs { css, open_tab }
-import ./views/steps { fill_outage, totals }
+import ./views/steps { add_region, clock_at, fill_outage, totals }
 
 with test_tabs
+
+test "the month that README.md works through comes out as it says"
+    with Clock = clock_at("2027-01-08T09:00") {
+  tab = open_tab("/")
+  tab.click("Start your own")
+  add_region(tab, "Europe")
+  tab.click("Add plan")
+  tab.type("Name", "Gold")
+  tab.type("Credit (% of fee), level 1", "10")
+  tab.click("Add level")
+  tab.type("Uptime below (%), level 2", "99.5")
+  tab.type("Credit (% of fee), level 2", "25")
+  tab.click("Save")
+  tab.click("Add customer")
+  tab.type("Name", "Acme")
+  tab.type("Monthly fee (USD)", "1,000")
+  tab.click("Save")
+
+  fill_outage(tab, "Slow database", "2026-12-03T10:00", "2026-12-03T11:00", "50")
+  tab.click("Save")
+  fill_outage(tab, "Failover", "2026-12-03T10:30", "2026-12-03T10:50", "100")
+  tab.click("Save")
+  fill_outage(tab, "Upgrade", "2026-12-10T02:00", "2026-12-10T03:10", "100")
+  tab.click("This was announced maintenance")
+  tab.type("Window opened (UTC)", "2026-12-10T02:00")
+  tab.type("Window closed (UTC)", "2026-12-10T03:00")
+  tab.type("Customers were told (UTC)", "2026-12-01T09:00")
+  tab.click("Save")
+
+  tab.click("Statement")
+  expect tab.texts(css(".reckoning dd")) == ["120 min", "60 min", "10 min", "50 min"]
+  expect tab.texts(css(".itemized td:nth-child(4)")) == ["30", "20", "70", "120"]
+  expect tab.texts(css("td.excused")) == ["–", "–", "−60", "−60"]
+  expect tab.texts(css("td.overlapped")) == ["−10", "–", "–", "−10"]
+  expect tab.texts(css("td.counted")) == ["20", "20", "10", "50"]
+  expect tab.texts(css(".gauge .uptime")) == ["99.887% uptime"]
+  expect tab.is_visible("44.64 min allowed in each region")
+  expect tab.is_visible("Europe went over the allowance. $100.00 is due to 1 customer.")
+  expect tab.texts(css(".closeness")) == ["173.2 min short of a 25% credit"]
+}
 
 test "Print gives the whole statement from any sheet, without the controls" {
   tab = open_tab("/")

@@ -1,12 +1,12 @@
-import test_tabs { BrowserTab, becomes_true, css, open_tab }
+import test_tabs { BrowserTab, becomes_true, css, open_tab, wait }
 import ./rules/books { Customer, Region }
 import ./rules/credits { Fee, Plan }
 import ./rules/helpers { january_8 }
 import ./rules/outages { Announcement, Outage }
 import ./rules/spans { Minute, Span, span_of }
 import ./views/steps {
-  change_contract, change_outage, close_month, dues, enter_minimum, everything_issued, fill_outage,
-  issue_correction, minimums, notices, stamp, totals, unreadable_download, withdraw,
+  change_contract, change_outage, clock_at, close_month, dues, enter_minimum, everything_issued,
+  fill_outage, issue_correction, minimums, notices, stamp, totals, unreadable_download, withdraw,
 }
 
 with test_tabs
@@ -36,6 +36,15 @@ test "someone who starts their own is led from an empty page to a total" {
   fill_outage(tab, "Bad config", "2027-02-03T10:00", "2027-02-03T10:30", "50")
   tab.click("Save")
   expect totals(tab) == ["15 min"] and tab.is_visible("40.32 min allowed in each region")
+}
+
+test "a fresh start opens last month until 15 days of this one have passed in UTC"
+    with Clock = clock_at("2027-03-15T23:59") {
+  (delay, month) = each((0m, "February 2027"), (1m, "March 2027"))
+  tab = open_tab("/")
+  wait(delay)
+  tab.click("Start your own")
+  expect tab.texts(css(".month output")) == [month]
 }
 
 test "work isn't replaced without asking, and then it can be undone" {
@@ -92,6 +101,18 @@ test "a file that isn't a backup changes nothing" {
   drop_backup(tab, `{"outages": []}`)
   expect tab.is_visible("That isn't a backup from this page, so nothing has changed.")
   expect tab.is_disabled("Undo the last change")
+}
+
+test "a backup may begin with a byte-order mark, but may not give a field twice" {
+  tab = open_tab("/")
+  tab.click("More")
+  tab.click("Download a backup")
+  backup = tab.downloads()[0].text()
+  drop_backup(tab, "\u{feff}{backup}")
+  expect tab.is_visible("Restored the backup.")
+  drop_backup(tab, backup.replace(`"Standard"`, `"Standard","minimum": 100, "minimum": 200`))
+  expect tab.is_visible("That isn't a backup from this page, so nothing has changed.")
+  expect dues(tab)[6] == "$5,775.00"
 }
 
 test "damaged storage is reported" {

@@ -184,6 +184,20 @@ test "an unreadable book can be downloaded just as it was, before and after any 
   expect unreadable_download(tab) == damaged
 }
 
+test "a tab that's open when the saved book is damaged keeps its own, and sets the damage aside" {
+  tab = open_tab("/")
+  tab.click("Outages")
+  tab.click("Remove Cold caches")
+  tab.store(:unsent, "book", "damaged")
+  expect tab.has_text(css(".banner"), "can't be read, so the example is shown")
+  expect tab.count(css("tbody tr")) == 11
+  tab.click("Remove Retry storm")
+  tab.reload()
+  expect totals(tab)[..2] == ["57.3 min", "36.9 min"]
+  expect unreadable_download(tab) == "damaged"
+  expect tab.downloads()[0].name == "downtime-unreadable.json"
+}
+
 test "after any run of unreadable books, every tab downloads the latest, and none is erased" {
   set_time_limit(120s)
   (tab, other) = (open_tab("/"), open_tab("/"))

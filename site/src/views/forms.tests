@@ -65,6 +65,21 @@ test "a form can be finished after another tab has removed a region that it had 
   expect tab.has_text(css("tr", showing: "Our work"), regions)
 }
 
+test "a Save that clashes with another tab's is stopped until one of the two is chosen" {
+  (choice, due, total) =
+    each(("Keep mine", "$300.00", "$5,835.00"), ("Use theirs", "$500.00", "$6,035.00"))
+  (first, second) = (open_tab("/"), open_tab("/"))
+  first.click("Contracts")
+  first.click("Edit Kite & Anchor")
+  first.type("Monthly fee (USD)", "3000")
+  change_contract(second, "Edit Kite & Anchor", "Monthly fee (USD)", "5000")
+  first.click("Save")
+  expect first.has_text(css("dialog"), "This changed to “5000.00” while you were editing.")
+  first.click(choice)
+  first.click("Save")
+  expect dues(first)[1] == due and dues(first)[6] == total
+}
+
 const time = "2026-12-20T00:30"
 
 // It's the one field in which a blank isn't a mistake.
@@ -294,4 +309,33 @@ test "a refusal's message stays until its mistake is mended, by any field, and n
   expect errors(tab).is_empty() and tab.count(css("[aria-invalid=true]")) == 0
   tab.click("Save")
   expect tab.count(css("dialog")) == 0
+}
+
+test "a form is headed New just while its record is out of the book" {
+  (name, noun) = each(("Brazil", "region"), ("Gold", "plan"), ("Maison Verte", "customer"))
+  (first, second) = (open_tab("/"), open_tab("/"))
+  add_region(second, "Brazil")
+  add_gold(second)
+  first.click("Contracts")
+  first.click("Edit {name}")
+  expect first.texts(css("dialog h2")) == ["Edit {noun}"]
+  second.click("Remove {name}")
+  expect first.texts(css("dialog h2")) == ["New {noun}"]
+  second.click("Undo the last change")
+  expect first.texts(css("dialog h2")) == ["Edit {noun}"]
+}
+
+test "a customer's form can be finished after another tab has removed the plan that it had chosen" {
+  (first, second) = (open_tab("/"), open_tab("/"))
+  add_gold(second)
+  first.click("Contracts")
+  first.click("Edit Kite & Anchor")
+  first.type("Plan", "Gold")
+  second.click("Remove Gold")
+  first.click("Save")
+  expect errors(first) == ["Choose one of the options."]
+  first.type("Plan", "Enterprise")
+  expect errors(first).is_empty()
+  first.click("Save")
+  expect dues(first)[1] == "$600.00" and dues(first)[6] == "$6,135.00"
 }

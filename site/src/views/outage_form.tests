@@ -214,3 +214,20 @@ test "after a refused Save, the message is there just while the times are out of
     }
   }
 }
+
+test "an outage's times and its window's each have a message of their own" {
+  tab = open_tab("/")
+  tab.click("Outages")
+  tab.click("Edit Database upgrade")
+  tab.type("Ended (UTC)", "2026-12-10T01:45")
+  tab.type("Window closed (UTC)", "2026-12-10T01:30")
+  tab.click("Save")
+  expect errors(tab) == [out_of_order, out_of_order]
+  tab.type("Started (UTC)", "2026-12-10T01:40")
+  expect errors(tab) == [out_of_order]
+    and tab.attribute("Window closed (UTC)", "aria-invalid") == "true"
+  tab.click("This was announced maintenance")
+  expect errors(tab).is_empty()
+  tab.click("Save")
+  expect totals(tab)[1] == "36.9 min" and tab.has_text(css(".verdict"), "$5,775.00 is due")
+}
