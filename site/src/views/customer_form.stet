@@ -4,12 +4,11 @@ import form_state
 import ../rules/books { Customer }
 import ../store
 import ../words
-import ./forms { Field, FormButtons, FormDialog, RegionChoices }
+import ./forms { Field, FormDialog, RegionChoices }
 
 pub view CustomerForm(id: Int, on.close) {
-  live saved = store.book.customers.first_where(it => it.id == id)
-  live last = forms.last_saved(@saved)
-  var draft = Draft.of(@last.record).preset((edit new) => if new.fee.value() is some(fee) {
+  live subject = forms.subject("customer", store.book.customers.first_where(it => it.id == id))
+  var draft = Draft.of(@subject.record).preset((edit new) => if new.fee.value() is some(fee) {
     // Only what's shown differs, or this would clash with another tab's change to the fee.
     editing.enter(edit new.fee, "{fee}", shown: words.plain_money(fee, store.book.terms.currency))
   } else {
@@ -23,32 +22,27 @@ pub view CustomerForm(id: Int, on.close) {
     on.close()
   }
 
-  fn save_edit(change: Edit<Customer?>) { save(form_state.typed(change)) }
+  fn typed(change: Edit<Customer?>) -> Customer? { form_state.typed(change) }
 
   <FormDialog
-    title={if @saved is none { "New customer" } else { "Edit customer" }}
+    title={@subject.title}
+    key={id}
+    edits={edit @draft}
+    on.submit={if @subject.is_new { save(form) } else { save(typed(form)) }}
     on.close={on.close()}
   >
-    <form
-      id="editor"
-      key={id}
-      edits={edit @draft}
-      on.submit={if @saved is none { save(form) } else { save_edit(form) }}
-    >
-      <label>"Name" <input value={edit @draft.name} autofocus/></label>
-      <div class="pair">
-        <Field label="Plan">
-          <select value={edit @draft.plan}>
-            for plan in store.book.plans { <option value={plan.id}>{plan.name}</option> }
-          </select>
-        </Field>
-        <Field label="Monthly fee ({store.book.terms.currency})">
-          <input inputmode="decimal" value={edit @draft.fee}/>
-        </Field>
-      </div>
-      <RegionChoices regions={store.book.regions} chosen={edit @draft.regions}/>
-      <p class="muted">"Their credit goes by whichever of these regions had the most downtime."</p>
-      <FormButtons on.cancel={on.close()}/>
-    </form>
+    <label>"Name" <input value={edit @draft.name} autofocus/></label>
+    <div class="pair">
+      <Field label="Plan">
+        <select value={edit @draft.plan}>
+          for plan in store.book.plans { <option value={plan.id}>{plan.name}</option> }
+        </select>
+      </Field>
+      <Field label="Monthly fee ({store.book.terms.currency})">
+        <input inputmode="decimal" value={edit @draft.fee}/>
+      </Field>
+    </div>
+    <RegionChoices regions={store.book.regions} chosen={edit @draft.regions}/>
+    <p class="muted">"Their credit goes by whichever of these regions had the most downtime."</p>
   </FormDialog>
 }

@@ -9,24 +9,31 @@ import ../rules/units { Regions }
 import ../store
 import ../words
 
-// A form's draft is optional, since it may be adding, but a preset id means that it's always there.
+// The record that a form adds or changes. `saved` is none while the book has none with its id,
+// which is also so once another tab has removed it.
 //
-// A form takes it as an Edit only while its record is in the book. That stops a press once to point
-// out another tab's change, and a record that was removed has nothing left to clash with.
-pub fn entered<T: Owned>(take draft: T?) -> T {
-  draft else panic("a form that has an id isn't blank")
-}
-
-// A record as it was last saved, which its form goes on from if another tab removes it.
-pub helper last_saved<T: Copy + Owned + Equal>(saved: T?) {
+// A form's Save gives `save(form)` if this is new, and otherwise `save(typed(form))`. `typed` takes
+// the form as an Edit, which stops a press once to point out another tab's change. A record that
+// was removed has nothing left to clash with, so that Save mustn't be stopped. Each form declares
+// those two functions for its own type, since `form` can't be passed to a generic one.
+pub helper subject<T: Copy + Owned + Equal>(noun: Str, saved: T?) {
   var kept = saved
+
+  // The record as it was last saved, which its form goes on from if another tab removes it.
   pub live record = saved else @kept
+  pub live is_new = saved is none
+  pub live title = if @is_new { "New {noun}" } else { "Edit {noun}" }
 
   task keep {
     restart on saved
 
     if saved is not none { @kept = saved }
   }
+}
+
+// A form's draft is optional, since it may be adding, but a preset id means that it's always there.
+pub fn entered<T: Owned>(take draft: T?) -> T {
+  draft else panic("a form that has an id isn't blank")
 }
 
 // If the book refuses the change, the form stays open and says why.
@@ -43,9 +50,9 @@ table field_at_fault(refusal: Refusal) -> Str? {
   else            => none
 }
 
-// A dialog round a form whose id is "editor". A stray click, Escape or reload asks before it loses
-// what's typed.
-pub view FormDialog(title: Str, on.close, children: view()) {
+// A form in a dialog, with its buttons. A stray click, Escape or reload asks before it loses what's
+// typed.
+pub view FormDialog(title: Str, on.close, children: view(), ...form) {
   task guard_entries {
     run while form_state.is_dirty("editor")
 
@@ -71,20 +78,19 @@ pub view FormDialog(title: Str, on.close, children: view()) {
 
   <dialog.AlertDialog class="editor" role="dialog" aria-label={title} on.close={ask_and_close()}>
     <h2>{title}</h2>
-    children()
+    <form id="editor" ...>
+      children()
+      <footer>
+        <button type="button" on.click={on.close()}>"Cancel"</button>
+        <button class="primary">"Save"</button>
+      </footer>
+    </form>
   </dialog.AlertDialog>
 }
 
 // A field in a row. Its message is put after its label, and the wrapper keeps both in one column.
 pub view Field(label: Str, children: view()) {
   <div><label>{label} children()</label></div>
-}
-
-pub view FormButtons(on.cancel) {
-  <footer>
-    <button type="button" on.click={on.cancel()}>"Cancel"</button>
-    <button class="primary">"Save"</button>
-  </footer>
 }
 
 pub view RegionChoices(regions: [Region], edit chosen: Draft<Regions>) {

@@ -9,7 +9,7 @@ import ../rules/spans { Span, span_of }
 import ../rules/units { weigh }
 import ../store
 import ../words
-import ./forms { Field, FormButtons, FormDialog, RegionChoices }
+import ./forms { Field, FormDialog, RegionChoices }
 
 // Who says that two times are out of order. The form does when it refuses a Save, but its message
 // only goes when the end changes. So from the next edit on, the fields say it while it's true.
@@ -24,9 +24,8 @@ fn warner_at_save(span: Draft<Span>) -> Warner {
 }
 
 pub view OutageForm(id: Int, on.close) {
-  live saved = store.book.outages.first_where(it => it.id == id)
-  live last = forms.last_saved(@saved)
-  var draft = Draft.of(@last.record).preset((edit new) => if @last.record is none {
+  live subject = forms.subject("outage", store.book.outages.first_where(it => it.id == id))
+  var draft = Draft.of(@subject.record).preset((edit new) => if @subject.record is none {
     new.id.set(id)
     new.share.set(100)
     if store.book.regions is [only] { new.regions.set([only.id]) }
@@ -36,46 +35,41 @@ pub view OutageForm(id: Int, on.close) {
   var window_warner = Warner.nobody
 
   <FormDialog
-    title={if @saved is none { "New outage" } else { "Edit outage" }}
+    title={@subject.title}
+    key={id}
+    edits={edit @draft}
+    on.submit={
+      @span_warner = warner_at_save(@draft.span)
+      @window_warner = warner_at_save(@draft.announcement.window)
+      if @subject.is_new { save(form) } else { save(typed(form)) }
+      on.close()
+    }
     on.close={on.close()}
   >
-    <form
-      id="editor"
-      key={id}
-      edits={edit @draft}
-      on.submit={
-        @span_warner = warner_at_save(@draft.span)
-        @window_warner = warner_at_save(@draft.announcement.window)
-        if @saved is none { save(form) } else { save_edit(form) }
-        on.close()
-      }
-    >
-      <label>"What happened" <input value={edit @draft.title} autofocus/></label>
-      <SpanFields from="Started" to="Ended" span={edit @draft.span} warner={edit @span_warner}/>
-      <RegionChoices regions={store.book.regions} chosen={edit @draft.regions}/>
+    <label>"What happened" <input value={edit @draft.title} autofocus/></label>
+    <SpanFields from="Started" to="Ended" span={edit @draft.span} warner={edit @span_warner}/>
+    <RegionChoices regions={store.book.regions} chosen={edit @draft.regions}/>
+    <label>
+      "Requests that failed (%)"
+      <input inputmode="decimal" value={edit @draft.share}/>
+    </label>
+    <label>
+      <input type="checkbox" role="switch" checked={edit @draft.announcement}/>
+      "This was announced maintenance"
+    </label>
+    if @draft.announcement.is_on() {
+      <SpanFields
+        from="Window opened"
+        to="Window closed"
+        span={edit @draft.announcement.window}
+        warner={edit @window_warner}
+      />
       <label>
-        "Requests that failed (%)"
-        <input inputmode="decimal" value={edit @draft.share}/>
+        "Customers were told (UTC)"
+        <input type="datetime-local" value={edit @draft.announcement.sent}/>
       </label>
-      <label>
-        <input type="checkbox" role="switch" checked={edit @draft.announcement}/>
-        "This was announced maintenance"
-      </label>
-      if @draft.announcement.is_on() {
-        <SpanFields
-          from="Window opened"
-          to="Window closed"
-          span={edit @draft.announcement.window}
-          warner={edit @window_warner}
-        />
-        <label>
-          "Customers were told (UTC)"
-          <input type="datetime-local" value={edit @draft.announcement.sent}/>
-        </label>
-      }
-      if @draft.value() is some(entered) { <Preview outage={entered}/> }
-      <FormButtons on.cancel={on.close()}/>
-    </form>
+    }
+    if @draft.value() is some(entered) { <Preview outage={entered}/> }
   </FormDialog>
 }
 
@@ -177,4 +171,4 @@ fn save(entries: Outage?) {
   }
 }
 
-fn save_edit(change: Edit<Outage?>) { save(form_state.typed(change)) }
+fn typed(change: Edit<Outage?>) -> Outage? { form_state.typed(change) }

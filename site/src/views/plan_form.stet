@@ -5,12 +5,11 @@ import icons { Icon }
 import ../rules/credits { Level, Plan }
 import ../store
 import ../words
-import ./forms { Field, FormButtons, FormDialog }
+import ./forms { Field, FormDialog }
 
 pub view PlanForm(id: Int, on.close) {
-  live saved = store.book.plans.first_where(it => it.id == id)
-  live last = forms.last_saved(@saved)
-  var draft = Draft.of(@last.record).preset((edit new) => if @last.record is none {
+  live subject = forms.subject("plan", store.book.plans.first_where(it => it.id == id))
+  var draft = Draft.of(@subject.record).preset((edit new) => if @subject.record is none {
     new.id.set(id)
     new.levels.add().below.set(store.book.terms.target)
   } else if new.minimum.value() is some(minimum) {
@@ -24,37 +23,35 @@ pub view PlanForm(id: Int, on.close) {
     on.close()
   }
 
-  fn save_edit(change: Edit<Plan?>) { save(form_state.typed(change)) }
+  fn typed(change: Edit<Plan?>) -> Plan? { form_state.typed(change) }
 
-  <FormDialog title={if @saved is none { "New plan" } else { "Edit plan" }} on.close={on.close()}>
-    <form
-      id="editor"
-      key={id}
-      edits={edit @draft}
-      on.submit={if @saved is none { save(form) } else { save_edit(form) }}
-    >
-      <label>"Name" <input value={edit @draft.name} autofocus/></label>
-      <p class="muted">"A customer gets the largest credit of the levels that were reached."</p>
-      for i in 0..@draft.levels.size {
-        <LevelFields
-          number={i + 1}
-          level={edit @draft.levels[i]}
-          on.remove={_ = @draft.levels.remove(i)}
-        />
-      }
-      <div>
-        <button type="button" on.click={_ = @draft.levels.add()}>
-          <Icon name={icons.plus}/>"Add level"
-        </button>
-      </div>
-      <Field label="Minimum credit ({store.book.terms.currency})">
-        <input inputmode="decimal" value={edit @draft.minimum}/>
-      </Field>
-      <p class="muted">
-        "A customer who reached a level gets at least this, but never more than their fee. Leave it blank for none."
-      </p>
-      <FormButtons on.cancel={on.close()}/>
-    </form>
+  <FormDialog
+    title={@subject.title}
+    key={id}
+    edits={edit @draft}
+    on.submit={if @subject.is_new { save(form) } else { save(typed(form)) }}
+    on.close={on.close()}
+  >
+    <label>"Name" <input value={edit @draft.name} autofocus/></label>
+    <p class="muted">"A customer gets the largest credit of the levels that were reached."</p>
+    for i in 0..@draft.levels.size {
+      <LevelFields
+        number={i + 1}
+        level={edit @draft.levels[i]}
+        on.remove={_ = @draft.levels.remove(i)}
+      />
+    }
+    <div>
+      <button type="button" on.click={_ = @draft.levels.add()}>
+        <Icon name={icons.plus}/>"Add level"
+      </button>
+    </div>
+    <Field label="Minimum credit ({store.book.terms.currency})">
+      <input inputmode="decimal" value={edit @draft.minimum}/>
+    </Field>
+    <p class="muted">
+      "A customer who reached a level gets at least this, but never more than their fee. Leave it blank for none."
+    </p>
   </FormDialog>
 }
 

@@ -3,7 +3,7 @@ import editing { Draft }
 import form_state
 import ../rules/books { Terms }
 import ../store
-import ./forms { Field, FormButtons, FormDialog }
+import ./forms { Field, FormDialog }
 
 pub view TermsForm(on.close) {
   var draft = Draft.of(store.book.terms)
@@ -13,21 +13,24 @@ pub view TermsForm(on.close) {
     on.close()
   }
 
-  <FormDialog title="Service terms" on.close={on.close()}>
-    <form id="editor" key="terms" edits={edit @draft} on.submit={save(form)}>
-      <label>"Name of the service" <input value={edit @draft.service} autofocus/></label>
-      <div class="pair">
-        <Field label="Uptime target (%)">
-          <input inputmode="decimal" value={edit @draft.target}/>
-        </Field>
-        <Field label="Notice for maintenance (hours)">
-          <input inputmode="numeric" value={edit @draft.notice}/>
-        </Field>
-      </div>
-      <label>
-        "Currency code" <input autocapitalize="characters" value={edit @draft.currency}/>
-      </label>
-      <FormButtons on.cancel={on.close()}/>
-    </form>
+  <FormDialog
+    title="Service terms"
+    key="terms"
+    edits={edit @draft}
+    on.submit={save(form)}
+    on.close={on.close()}
+  >
+    <label>"Name of the service" <input value={edit @draft.service} autofocus/></label>
+    <div class="pair">
+      <Field label="Uptime target (%)">
+        <input inputmode="decimal" value={edit @draft.target}/>
+      </Field>
+      <Field label="Notice for maintenance (hours)">
+        <input inputmode="numeric" value={edit @draft.notice}/>
+      </Field>
+    </div>
+    <label>
+      "Currency code" <input autocapitalize="characters" value={edit @draft.currency}/>
+    </label>
   </FormDialog>
 }
