@@ -3,18 +3,16 @@ import editing { Draft }
 import form_state
 import ../rules/books { Customer }
 import ../store
-import ../words
 import ./forms { Field, FormDialog, RegionChoices }
 
 pub view CustomerForm(id: Int, on.close) {
   live subject = forms.subject("customer", store.book.customers.first_where(it => it.id == id))
-  var draft = Draft.of(@subject.record).preset((edit new) => if new.fee.value() is some(fee) {
-    // Only what's shown differs, or this would clash with another tab's change to the fee.
-    editing.enter(edit new.fee, "{fee}", shown: words.plain_money(fee, store.book.terms.currency))
-  } else {
+  var draft = Draft.of(@subject.record).preset((edit new) => if @subject.record is none {
     new.id.set(id)
     if store.book.plans.first() is some(plan) { new.plan.set(plan.id) }
     if store.book.regions is [only] { new.regions.set([only.id]) }
+  } else {
+    forms.show_money(edit new.fee)
   })
 
   fn save(entries: Customer?) {

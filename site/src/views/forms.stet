@@ -5,6 +5,7 @@ import form_state
 import router
 import widgets/dialog
 import ../rules/books { Book, Refusal, Region }
+import ../rules/credits { Fee }
 import ../rules/units { Regions }
 import ../store
 import ../words
@@ -35,6 +36,19 @@ pub helper subject<T: Copy + Owned + Equal>(noun: Str, saved: T?) {
 pub fn entered<T: Owned>(take draft: T?) -> T {
   draft else panic("a form that has an id isn't blank")
 }
+
+// For a preset. It shows a saved sum as the page writes it, so a whole one in yen has no decimals.
+// Only what's shown differs, or this would clash with another tab's change to the sum.
+pub fn show_money(edit field: Draft<Fee>) {
+  if field.value() is some(sum) { editing.enter(edit field, "{sum}", shown: as_shown(sum)) }
+}
+
+// The same, for a sum that may be left blank. A function can't be generic in a draft's type.
+pub fn show_optional_money(edit field: Draft<Fee?>) {
+  if field.value() is some(sum) { editing.enter(edit field, "{sum}", shown: as_shown(sum)) }
+}
+
+fn as_shown(sum: Fee) -> Text { words.plain_money(sum, store.book.terms.currency) }
 
 // If the book refuses the change, the form stays open and says why.
 pub fn submit(make_change: pure fn(edit Book) fails Refusal) {

@@ -4,7 +4,6 @@ import form_state
 import icons { Icon }
 import ../rules/credits { Level, Plan }
 import ../store
-import ../words
 import ./forms { Field, FormDialog }
 
 pub view PlanForm(id: Int, on.close) {
@@ -12,10 +11,8 @@ pub view PlanForm(id: Int, on.close) {
   var draft = Draft.of(@subject.record).preset((edit new) => if @subject.record is none {
     new.id.set(id)
     new.levels.add().below.set(store.book.terms.target)
-  } else if new.minimum.value() is some(minimum) {
-    // It's shown as a fee is, so a whole one in yen has no decimals.
-    shown = words.plain_money(minimum, store.book.terms.currency)
-    editing.enter(edit new.minimum, "{minimum}", shown: shown)
+  } else {
+    forms.show_optional_money(edit new.minimum)
   })
 
   fn save(entries: Plan?) {
