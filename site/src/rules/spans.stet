@@ -34,6 +34,9 @@ pub fn Minute.clock(self) -> Text {
 pub data Span { from: Minute, to: Minute } where from < to, "The end has to come after the start."
 pub Span is Json
 
+// A `where` can't name a constant, so spans.tests checks that this is the message above.
+pub const out_of_order = "The end has to come after the start."
+
 pub fn Span.minutes(self) -> Int { Int(@to) - Int(@from) }
 
 pub fn Span.last_minute(self) -> Minute { Minute(Int(@to) - 1) }

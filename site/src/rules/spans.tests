@@ -18,6 +18,12 @@ test "a span has its first minute but not its last" {
   expect five.shared_with(span("03 14:04", "03 15:00")) == span("03 14:04", "03 14:05")
 }
 
+test "a span that doesn't end after its start is refused in the words that the fields repeat" {
+  end = each("14:00", "13:59")
+  text = `{"from":"2026-12-03T14:00","to":"2026-12-03TEND"}`.replace("END", end)
+  expect json.decode<Span>(text) fails json.Error { reason, .. } and "{reason}" == out_of_order
+}
+
 test "a month runs from midnight to midnight, and knows of leap years" {
   expect span_of(YearMonth { year: 2026, month: 12 }) == span("01 00:00", "2027-01-01 00:00")
   expect span_of(YearMonth { year: 2027, month: 2 }).minutes() == 40_320

@@ -5,23 +5,12 @@ import form_state
 import widgets/toasts
 import ../rules/books { Book }
 import ../rules/outages { NoticeHours, Outage }
-import ../rules/spans { Span, span_of }
+import ../rules/spans { span_of }
 import ../rules/units { weigh }
 import ../store
 import ../words
-import ./forms { Field, FormDialog, RegionChoices }
-
-// Who says that two times are out of order. The form does when it refuses a Save, but its message
-// only goes when the end changes. So from the next edit on, the fields say it while it's true.
-type Warner = nobody | form | fields
-
-fn is_backward(span: Draft<Span>) -> Bool {
-  span.from.value() is some(from) and span.to.value() is some(to) and to <= from
-}
-
-fn warner_at_save(span: Draft<Span>) -> Warner {
-  if is_backward(span) { :form } else { :nobody }
-}
+import ./forms { FormDialog, RegionChoices }
+import ./span_fields { SpanFields, order_warning }
 
 pub view OutageForm(id: Int, on.close) {
   live subject = forms.subject("outage", store.book.outages.first_where(it => it.id == id))
@@ -31,23 +20,23 @@ pub view OutageForm(id: Int, on.close) {
     if store.book.regions is [only] { new.regions.set([only.id]) }
   })
 
-  var span_warner = Warner.nobody
-  var window_warner = Warner.nobody
+  live span_warning = order_warning(@draft.span)
+  live window_warning = order_warning(@draft.announcement.window)
 
   <FormDialog
     title={@subject.title}
     key={id}
     edits={edit @draft}
     on.submit={
-      @span_warner = warner_at_save(@draft.span)
-      @window_warner = warner_at_save(@draft.announcement.window)
+      @span_warning.hear_save()
+      @window_warning.hear_save()
       if @subject.is_new { save(form) } else { save(typed(form)) }
       on.close()
     }
     on.close={on.close()}
   >
     <label>"What happened" <input value={edit @draft.title} autofocus/></label>
-    <SpanFields from="Started" to="Ended" span={edit @draft.span} warner={edit @span_warner}/>
+    <SpanFields from="Started" to="Ended" span={edit @draft.span} warning={@span_warning}/>
     <RegionChoices regions={store.book.regions} chosen={edit @draft.regions}/>
     <label>
       "Requests that failed (%)"
@@ -62,7 +51,7 @@ pub view OutageForm(id: Int, on.close) {
         from="Window opened"
         to="Window closed"
         span={edit @draft.announcement.window}
-        warner={edit @window_warner}
+        warning={@window_warning}
       />
       <label>
         "Customers were told (UTC)"
@@ -71,59 +60,6 @@ pub view OutageForm(id: Int, on.close) {
     }
     if @draft.value() is some(entered) { <Preview outage={entered}/> }
   </FormDialog>
-}
-
-view SpanFields(from: Str, to: Str, edit span: Draft<Span>, edit warner: Warner) {
-  var is_end_following = false
-  var end_key = 0
-  live is_warning = @warner == :fields and is_backward(@span)
-
-  // A new key replaces the end's field, and the form's message goes with the old one.
-  fn take_over_warning(is_end_unchanged: Bool) {
-    if @warner != :form { return }
-    @warner = :fields
-    if is_end_unchanged { @end_key += 1 }
-  }
-
-  // This saves typing the date twice. It can't be saved by mistake, since it has no length.
-  // It's done as the start is typed, since a change on leaving it could shift the form in
-  // mid-click.
-  fn suggest_end() {
-    if @span.to.text().is_empty() { @is_end_following = true }
-    if not @is_end_following { return }
-    match @span.from.value() {
-      some(start) => @span.to.set(start)
-      none => editing.enter(edit @span.to, "")
-    }
-  }
-
-  <div class="pair">
-    <Field label="{from} (UTC)">
-      <input
-        type="datetime-local"
-        value={edit @span.from}
-        on.input={
-          suggest_end()
-          take_over_warning(true)
-        }
-        on.blur={@is_end_following = false}
-      />
-    </Field>
-    <div>
-      <Field label="{to} (UTC)">
-        <input
-          type="datetime-local"
-          key={@end_key}
-          value={edit @span.to}
-          aria-invalid={if @is_warning { "true" } else { none }}
-          on.input={take_over_warning(false)}
-        />
-      </Field>
-      if @is_warning {
-        <small class="field-error">"The end has to come after the start."</small>
-      }
-    </div>
-  </div>
 }
 
 view Preview(outage: Outage) {
