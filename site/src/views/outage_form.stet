@@ -3,13 +3,12 @@ import calls { Edit }
 import editing { Draft }
 import form_state
 import widgets/toasts
-import ../rules/books { Book }
-import ../rules/outages { NoticeHours, Outage }
+import ../rules/outages { Outage }
 import ../rules/spans { span_of }
-import ../rules/units { weigh }
 import ../store
 import ../words
 import ./forms { FormDialog, RegionChoices }
+import ./outage_preview { OutagePreview }
 import ./span_fields { SpanFields, order_warning }
 
 pub view OutageForm(id: Int, on.close) {
@@ -58,38 +57,8 @@ pub view OutageForm(id: Int, on.close) {
         <input type="datetime-local" value={edit @draft.announcement.sent}/>
       </label>
     }
-    if @draft.value() is some(entered) { <Preview outage={entered}/> }
+    if @draft.value() is some(entered) { <OutagePreview outage={entered} book={store.book}/> }
   </FormDialog>
-}
-
-view Preview(outage: Outage) {
-  length = outage.span.minutes()
-
-  <p class="preview" role="status">
-    <span>
-      "{words.length(length)} at {words.percent(outage.share)} is {words.minutes(weigh(length, outage.share))} of downtime, before anything is taken off."
-    </span>
-    for ruling in rulings(outage, store.book) { <strong>{ruling}</strong> }
-    for closed in store.book.closed_during(outage.span) key "{closed.month}" {
-      regions = store.book.later_regions(outage, closed.contracts)
-      if words.left_out(regions, closed.month) is some(note) { <strong>{note}</strong> }
-    }
-  </p>
-}
-
-// The months that maintenance falls in may ask for different notice. Each is named if they
-// disagree.
-fn rulings(outage: Outage, book: Book) -> List<Text> {
-  closed = book.closed_during(outage.span)
-  var judges: List<(Text, NoticeHours)> =
-    closed.map(it => (words.month(it.month), it.contracts.terms.notice))
-  closed_minutes = closed.sum(it => outage.span.shared_with(span_of(it.month))?.minutes() else 0)
-  if closed_minutes < outage.span.minutes() { judges.push(("open months", book.terms.notice)) }
-
-  given = judges.filter_map(((months, notice)) => (months, try words.ruling(outage, notice)))
-  (_, first) = given.first() else return []
-  if given.all(it => it.1 == first) { return ["{first}."] }
-  given.map(((months, ruling)) => "{ruling} ({months}).")
 }
 
 // An outage that's in another month takes the page there, so that it doesn't seem to vanish.
