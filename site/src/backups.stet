@@ -17,7 +17,7 @@ pub fn download() {
 }
 
 pub fn download_unreadable() {
-  text = store.unreadable_text() else return
+  text = store.unreadable.latest() else return
   Files.download(File([text], "downtime-unreadable.json"))
 }
 

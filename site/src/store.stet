@@ -6,6 +6,7 @@ import widgets/toasts
 import ./rules/books { Book, Refusal }
 import ./rules/example { example_book }
 import ./rules/spans { Month }
+import ./unreadable_books { book_key }
 import ./words
 
 // The months on show just before and just after a change was first made. Undo goes to the one, and
@@ -18,11 +19,7 @@ pub var history = History<Version>.new(max_steps: 100)
 
 // Undoing past another tab's change would erase it, so such a change ends the history.
 live saved =
-  storage.slot("book", example_book(), area: :unsent, on.outside_change: forget_history())
-
-// A slot copies text that it couldn't read to this key, before it saves over that. Later ones go to
-// "book.unread.2", "book.unread.3" and so on.
-live set_aside = storage.slot<Text>("book.unread", "", from_text: read_as_is, area: :unsent)
+  storage.slot(book_key, example_book(), area: :unsent, on.outside_change: forget_history())
 
 // Each tab has its own, so that a look at another month isn't a change to the book.
 live shown_month = storage.slot("month", @saved.value.month, area: :session, shows_notice: false)
@@ -32,40 +29,10 @@ var made_by = Move { from: @saved.value.month, to: @saved.value.month }
 
 pub live book = @saved.value.opened_at(@shown_month.value)
 pub live is_unreadable = @saved.is_unreadable
-pub live has_unreadable_text = @is_unreadable or @set_aside.found is not none
+pub live unreadable = unreadable_books.finder(@is_unreadable)
 pub live is_stored = not @saved.has_failed
 pub live statement = @book.statement()
 pub live corrections = @saved.value.corrections()
-
-fn read_as_is(text: Str) -> Text? { text }
-
-// The last saved book that couldn't be read, for someone to mend by hand and restore.
-pub fn unreadable_text() -> Text? {
-  Storage.get(:unsent, if @is_unreadable { "book" } else { try set_aside_keys().last() })
-}
-
-// The keys of the books that have been set aside, with the latest last.
-fn set_aside_keys() -> List<Text> {
-  stored = Storage.keys(:unsent)
-  var keys = List<Text>()
-  loop {
-    key = if keys.is_empty() { "book.unread" } else { "book.unread.{keys.size + 1}" }
-    if not stored.has(key) { return keys }
-    keys.push(key)
-  }
-}
-
-// A slot makes no second copy of the same text. So if the book that's about to be saved over was
-// set aside once before, that copy changes places with the last.
-fn put_repeat_last() {
-  var keys = set_aside_keys()
-  last = keys.pop() else return
-  text = Storage.get(:unsent, "book") else return
-  repeat = keys.first_where(key => Storage.get(:unsent, key) == text) else return
-  if Storage.set(:unsent, repeat, Storage.get(:unsent, last)) {
-    _ = Storage.set(:unsent, last, text)
-  }
-}
 
 pub fn show_month(month: Month) { @shown_month.set(month) }
 
@@ -78,9 +45,10 @@ task guard_unstored_work {
   await router.ask_before_leaving("Your changes haven't been saved. Leave anyway?")
 }
 
-// A tab that was asleep may have missed another's changes. It then catches up, and saves nothing.
 fn save(next: Book) fails Refusal {
-  put_repeat_last()
+  unreadable_books.keep_latest_last()
+
+  // A tab that was asleep may have missed another's changes. It then catches up, and saves nothing.
   seen = copy @saved.value
   @saved.change(book => {
     if book != seen { fail Refusal.out_of_date }

@@ -63,7 +63,7 @@ view MoreMenu() {
     view label() { <Icon name={icons.ellipsis}/> }
     <menus.MenuItem on.click={backups.download()}>"Download a backup"</menus.MenuItem>
     <menus.MenuItem on.click={@is_restoring = true}>"Restore a backup…"</menus.MenuItem>
-    if store.has_unreadable_text {
+    if store.unreadable.has_any {
       <menus.MenuItem on.click={backups.download_unreadable()}>
         "Download what couldn't be read"
       </menus.MenuItem>
