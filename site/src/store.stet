@@ -1,21 +1,13 @@
 // The book, which is saved in the browser. Other files change it only through this one.
 import router
 import storage
-import extra/undo { History }
 import widgets/toasts
+import ./history
 import ./rules/books { Book, Refusal }
 import ./rules/example { example_book }
 import ./rules/spans { Month }
 import ./unreadable_books { book_key }
 import ./words
-
-// The months on show just before and just after a change was first made. Undo goes to the one, and
-// Redo to the other.
-pub data Move { from: Month, to: Month }
-
-pub data Version { book: Book, made_by: Move }
-
-pub var history = History<Version>.new(max_steps: 100)
 
 // Undoing past another tab's change would erase it, so such a change ends the history.
 live saved =
@@ -23,9 +15,6 @@ live saved =
 
 // Each tab has its own, so that a look at another month isn't a change to the book.
 live shown_month = storage.slot("month", @saved.value.month, area: :session, shows_notice: false)
-
-// The move of the change that gave the present book.
-var made_by = Move { from: @saved.value.month, to: @saved.value.month }
 
 pub live book = @saved.value.opened_at(@shown_month.value)
 pub live is_unreadable = @saved.is_unreadable
@@ -70,8 +59,7 @@ pub fn change(make_change: pure fn(edit Book) fails Refusal) -> ignorable Bool f
   if after == before { return false }
 
   offer_undo.stop()
-  @history.record(Version { book: before, made_by: @made_by })
-  @made_by = Move { from: before.month, to: after.month }
+  history.record(before, after)
   true
 }
 
@@ -91,22 +79,15 @@ action offer_undo(message: Text) {
 }
 
 pub fn undo() {
-  var version = Version { book: @book, made_by: @made_by }
-  if @history.undo(edit version) { return_to(version, @made_by.from) }
+  history.go_back(@book, save) catch refusal { warn_of(refusal) }
   offer_undo.stop()
 }
 
 pub fn redo() {
-  var version = Version { book: @book, made_by: @made_by }
-  if @history.redo(edit version) { return_to(version, version.made_by.to) }
-}
-
-fn return_to(version: Version, month: Month) {
-  save(version.book.opened_at(month)) catch refusal { return warn_of(refusal) }
-  @made_by = version.made_by
+  history.go_forward(@book, save) catch refusal { warn_of(refusal) }
 }
 
 fn forget_history() {
-  @history.clear()
+  history.clear()
   offer_undo.stop()
 }

@@ -3,6 +3,7 @@ import uploads
 import widgets/dialog
 import widgets/menus
 import ../backups
+import ../history
 import ../rules/spans { Month }
 import ../store
 import ../words
@@ -22,7 +23,7 @@ view UndoButtons() {
       class="ghost icon"
       aria-label="Undo the last change"
       data-tip="Undo the last change"
-      disabled={not store.history.can_undo()}
+      disabled={not history.can_undo}
       on.click={store.undo()}
     >
       <Icon name={icons.undo_2}/>
@@ -31,7 +32,7 @@ view UndoButtons() {
       class="ghost icon"
       aria-label="Redo the change"
       data-tip="Redo the change"
-      disabled={not store.history.can_redo()}
+      disabled={not history.can_redo}
       on.click={store.redo()}
     >
       <Icon name={icons.redo_2}/>
