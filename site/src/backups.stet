@@ -4,8 +4,9 @@ import json
 import time
 import widgets/dialog
 import widgets/toasts
-import ./rules/books { Book, Terms, read_backup }
+import ./rules/books { Book, read_backup }
 import ./rules/example { example_book }
+import ./rules/records { Terms }
 import ./rules/spans { Month }
 import ./sheets
 import ./store

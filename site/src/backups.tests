@@ -1,8 +1,8 @@
 import test_tabs { BrowserTab, becomes_true, css, open_tab, wait }
-import ./rules/books { Customer, Region }
 import ./rules/credits { Fee, Plan }
 import ./rules/helpers { january_8 }
 import ./rules/outages { Announcement, Outage }
+import ./rules/records { Customer, Region }
 import ./rules/spans { Minute, Span, span_of }
 import ./views/steps {
   change_contract, change_outage, clock_at, close_month, dues, enter_minimum, everything_issued,

@@ -3,12 +3,11 @@
 import locale
 import time
 import ./rules/books { BadBackup, Refusal }
-import ./rules/credits { Money }
 import ./rules/currencies { has_hundredths }
 import ./rules/outages { NoticeHours, Outage }
 import ./rules/spans { Minute, Month, Span, minutes_a_day }
 import ./rules/statements { Account, Statement }
-import ./rules/units { Downtime, Percent }
+import ./rules/units { Downtime, Money, Percent }
 
 // All the decimal places that aren't zero, and at least `places` of them.
 pub fn exact(downtime: Downtime, places: Size = 0) -> Text {

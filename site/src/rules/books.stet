@@ -4,24 +4,13 @@ import time { Date }
 import unicode
 import ./closed_months { ClosedMonth, Correction, Issue, has_ended, is_record_of }
 import ./contracts { Contracts }
-import ./credits { Fee, Plan }
-import ./outages { NoticeHours, Outage }
+import ./credits { Plan }
+import ./outages { Outage }
+import ./records { Customer, Region, Terms, are_distinct, are_known }
 import ./spans { Month, Span, span_of }
 import ./statements { Statement }
-import ./units { Name, RegionId, Regions }
+import ./units { RegionId }
 import ./unknown_fields { unknown_field }
-import ./uptime { Target }
-
-pub type Currency = Text
-  where it.size == 3 and it.bytes.all(c => c is 'A'..='Z'),
-    "Enter a code of three capital letters, such as USD."
-
-// The terms that all customers share, so that a region has one total and one allowance.
-pub data Terms { service: Name, target: Target, notice: NoticeHours, currency: Currency }
-
-pub data Region { key id: RegionId, name: Name }
-
-pub data Customer { key id: Int, name: Name, plan: Int, fee: Fee, regions: Regions }
 
 // Why a change isn't made. Only the store gives `out_of_date`, when another tab got there first.
 pub type Refusal =
@@ -39,7 +28,7 @@ pub type Refusal =
 // A saved book or a backup that breaks one of these claims can't be read.
 pub type Book {
   pub readonly terms: Terms,
-  // The month that it's open at. It's kept here so that Undo goes back to where a change was made.
+  // The month whose statement it gives. It's saved with each change, and a new tab opens there.
   pub month: Month,
   pub readonly is_example: Bool = false,
   pub readonly regions: List<Region>,
@@ -77,19 +66,6 @@ pub fn Book.new(take terms: Terms, month: Month) -> Book {
 }
 
 pub fn Book.opened_at(self, month: Month) -> Book { Book { ..self, month } }
-
-pub fn are_known(ids: [RegionId], regions: [Region]) -> Bool {
-  // The book's claims call this too, so they wouldn't notice a slip in it.
-  claim result == every id in ids { regions.map(it => it.id).has(id) }
-
-  ids.all(id => regions.any(region => region.id == id))
-}
-
-pub fn are_distinct(ids: [Int]) -> Bool {
-  every i in 0..ids.size {
-    every j in 0..i { ids[i] != ids[j] }
-  }
-}
 
 fn is_same_name(a: Str, b: Str) -> Bool { unicode.name_key(a) == unicode.name_key(b) }
 
@@ -156,12 +132,20 @@ pub fn Book.corrections(self) -> List<Correction> {
   @closed.filter_map(it => it.correction(@outages)).sorted_by(it => it.statement.month.first_day())
 }
 
+// Its contracts as they are today.
+pub fn Book.contracts(self) -> Contracts {
+  claim identical(result.terms, @terms) and identical(result.regions, @regions)
+  claim identical(result.plans, @plans) and identical(result.customers, @customers)
+
+  Contracts(@terms, @regions, @plans, @customers)
+}
+
 // A closed month judges outages by its own contracts, and an open one by today's.
 pub fn Book.contracts_in(self, month: Month) -> Contracts {
   claim every it in @closed { it.month != month or identical(result, it.contracts) }
-  claim if @closed.all(it => it.month != month) { identical(result, Contracts(self)) }
+  claim if @closed.all(it => it.month != month) { identical(result, @contracts()) }
 
-  @closed_month(month)?.contracts else Contracts(self)
+  @closed_month(month)?.contracts else @contracts()
 }
 
 // Those of an outage's regions that count for nothing under these contracts, by today's names.
@@ -178,10 +162,10 @@ pub fn Book.statement(self) -> Statement {
   }
 
   claim if @closed.all(it => it.month != @month) {
-    identical(result, Statement(Contracts(self), @outages, @month))
+    identical(result, Statement(@contracts(), @outages, @month))
   }
 
-  @closed_month(@month)?.latest() else Statement(Contracts(self), @outages, @month)
+  @closed_month(@month)?.latest() else Statement(@contracts(), @outages, @month)
 }
 
 // The months in which an outage begins or ends, from the earliest. Those between are left out,
@@ -373,7 +357,7 @@ pub fn Book.close_month(edit self, month: Month, today: Date) {
     @closed.last() is some(added)
       and identical(@closed, old @closed + [added])
       and added.month == month
-      and identical(added.contracts, Contracts(old self))
+      and identical(added.contracts, (old self).contracts())
       and added.issues.size == 1
       and is_record_of(added.issues[0], today, @outages, month)
   }
@@ -383,7 +367,7 @@ pub fn Book.close_month(edit self, month: Month, today: Date) {
   if not has_ended(month, today) { fail Refusal.not_ended(month) }
   if @closed.any(it => it.month == month) { fail Refusal.already_closed }
   issue = Issue(today, @outages, month)
-  @closed.push(ClosedMonth { month, contracts: Contracts(self), issues: [issue] })
+  @closed.push(ClosedMonth { month, contracts: @contracts(), issues: [issue] })
 }
 
 // Records the month's next issue, from the outages as they stand.

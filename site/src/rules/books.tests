@@ -95,7 +95,8 @@ test "a month is listed just when it has a minute of an outage" (outages: List<D
 }
 
 test "a backup is refused just when a form would refuse one of its names" {
-  name: Name = each("Ada", " ADA ", "east", "West", "standard", "Outage 1", "Zoe", "ZOE\u{308}")
+  name: units.Name =
+    each("Ada", " ADA ", "east", "West", "standard", "Outage 1", "Zoe", "ZOE\u{308}")
   var book = small_book()
   book.save_customer(Customer { ..ada, id: 2, name: "Zoë" })
   var edited = copy book

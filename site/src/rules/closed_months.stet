@@ -2,11 +2,11 @@
 // nothing else in the book can alter them.
 import json { Json }
 import time { Date }
-import ./books { Region, are_distinct }
 import ./contracts { Contracts }
 import ./ledgers { Ledger, minute_by_minute }
 import ./outages { NoticeHours, Outage }
 import ./overlaps { worst_share }
+import ./records { Region, are_distinct }
 import ./spans { Month, span_of }
 import ./statements { Account, Stamp, Statement }
 import ./units { Downtime, RegionId }

@@ -1,9 +1,9 @@
 import json
-import ./books { Book, Customer, Refusal, Region, Terms }
-import ./credits { Money }
+import ./books { Book, Refusal }
 import ./example { example_book }
+import ./records { Customer, Region, Terms }
 import ./spans { Minute, Span }
-import ./units { Share }
+import ./units { Money, Share }
 import ./helpers { at, december, end_backlog, incident, january_8, november, set_minimum }
 
 fn closed_book() -> Book {

@@ -1,7 +1,7 @@
 // All that a month's outages are judged by.
 import json { Json }
-import ./books { Book, Customer, Region, Terms, are_distinct, are_known }
 import ./credits { Plan }
+import ./records { Customer, Region, Terms, are_distinct, are_known }
 import ./units { RegionId }
 
 pub type Contracts {
@@ -20,17 +20,21 @@ pub type Contracts {
 
 pub Contracts is Json
 
-// The book's contracts, as they are today.
-pub fn Contracts.new(book: Book) -> Contracts {
-  claim identical(result.terms, book.terms) and identical(result.regions, book.regions)
-  claim identical(result.plans, book.plans) and identical(result.customers, book.customers)
+pub fn Contracts.new(
+  take terms: Terms,
+  take regions: List<Region>,
+  take plans: List<Plan>,
+  take customers: List<Customer>,
+) -> Contracts {
+  proved require customers.all(customer => are_known(customer.regions, regions))
+    and customers.all(customer => plans.any(plan => plan.id == customer.plan))
+  proved require are_distinct(regions.map(it => it.id))
+    and are_distinct(plans.map(it => it.id))
+    and are_distinct(customers.map(it => it.id))
+  claim identical(result.terms, terms) and identical(result.regions, regions)
+  claim identical(result.plans, plans) and identical(result.customers, customers)
 
-  Contracts {
-    terms: book.terms,
-    regions: book.regions,
-    plans: book.plans,
-    customers: book.customers,
-  }
+  Contracts { terms, regions, plans, customers }
 }
 
 pub fn Contracts.has_region(self, id: RegionId) -> Bool { @regions.any(region => region.id == id) }

@@ -1,10 +1,8 @@
 // The service credit that a contract gives for a month's downtime.
 import json { Json }
 import ./currencies { smallest_unit }
-import ./units { Downtime, Name, Percent, Share }
+import ./units { Downtime, Money, Name, Percent, Share }
 import ./uptime { Days, Target, allowance }
-
-pub type Money = Decimal(2)
 
 // The upper limit keeps any sum of fees far from overflowing.
 pub type Fee = Money where 0 <= it <= 1_000_000_000_000, "Enter an amount from 0 to a trillion."

@@ -1,5 +1,5 @@
 // The least that can be paid in each currency.
-import ./credits { Money }
+import ./units { Money }
 
 const without_hundredths: List<Text> = [
   "BIF", "CLP", "DJF", "GNF", "ISK", "JPY", "KMF", "KRW", "PYG", "RWF", "UGX", "VND", "VUV", "XAF",

@@ -1,13 +1,13 @@
 // A month's statement: each region's total, and each customer's credit.
 import time
-import ./books { Customer, Region, Terms }
 import ./contracts { Contracts }
-import ./credits { Level, Money, Plan, amount_due, is_payable, payable_minimum }
+import ./credits { Level, Plan, amount_due, is_payable, payable_minimum }
 import ./currencies { smallest_unit }
 import ./ledgers { Item, Ledger, minute_by_minute }
 import ./outages { Outage }
+import ./records { Customer, Region, Terms }
 import ./spans { Month, minutes_a_day, span_of }
-import ./units { Downtime, Percent }
+import ./units { Downtime, Money, Percent }
 import ./uptime { Days, allowance, uptime_after }
 
 pub data RegionTotal { region: Region, ledger: Ledger }

@@ -4,6 +4,8 @@ import unicode
 // Minutes of downtime. A hundredth of a percent of a minute needs the fourth place.
 pub type Downtime = Decimal(4)
 
+pub type Money = Decimal(2)
+
 pub type Percent = Decimal(2)
 
 // A part of some requests, or of a fee.

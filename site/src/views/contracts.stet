@@ -1,7 +1,8 @@
 // The terms that a statement is worked out under.
 import icons { Icon }
-import ../rules/books { Book, Region, Terms }
+import ../rules/books { Book }
 import ../rules/credits { Plan }
+import ../rules/records { Region, Terms }
 import ../rules/uptime { Days, allowance }
 import ../words
 import ./customer_list { CustomerList }

@@ -1,11 +1,11 @@
 // Says which closed months no longer match their latest issue. None of it is printed.
 import ../issuing
 import ../rules/closed_months { Correction }
-import ../rules/credits { Money }
 import ../rules/spans { Month }
 import ../rules/statements { Account, Statement }
 import ../store
 import ../words
+import ../rules/units { Money }
 
 pub view CorrectionNotices(corrections: [Correction], shown: Month) {
   for correction in corrections key "{correction.statement.month}" {

@@ -1,9 +1,9 @@
 import messages
 import test_tabs { BrowserTab, css, open_tab }
-import ../rules/books { Customer, Terms }
-import ../rules/credits { Fee, Level, Money, Plan }
+import ../rules/credits { Fee, Level, Plan }
 import ../rules/example { example_book }
-import ../rules/units { Share }
+import ../rules/records { Customer, Terms }
+import ../rules/units { Money, Share }
 import ./steps {
   billing_rows, change_contract, change_outage, dues, enlarge_halcyon, enter_minimum,
   everything_issued, expect_credits_to_fit, letter_to,

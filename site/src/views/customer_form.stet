@@ -1,7 +1,7 @@
 import calls { Edit }
 import editing { Draft }
 import form_state
-import ../rules/books { Customer }
+import ../rules/records { Customer }
 import ../store
 import ./forms { Field, FormDialog, RegionChoices }
 

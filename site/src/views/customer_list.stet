@@ -1,7 +1,7 @@
 import fields
 import extra/data_table { Column, actions_column, column }
-import ../rules/books { Book, Customer }
-import ../rules/contracts { Contracts }
+import ../rules/books { Book }
+import ../rules/records { Customer }
 import ../words
 import ./tables { RowButtons, one_page }
 
@@ -45,7 +45,7 @@ view Cell(row: Row, field: Text) {
 }
 
 fn rows_of(book: Book) -> List<Row> {
-  contracts = Contracts(book)
+  contracts = book.contracts()
   book.customers.map(customer => Row {
     customer,
     plan: contracts.plan_of(customer).name,

@@ -4,8 +4,9 @@ import editing { Draft }
 import form_state
 import router
 import widgets/dialog
-import ../rules/books { Book, Refusal, Region }
+import ../rules/books { Book, Refusal }
 import ../rules/credits { Fee }
+import ../rules/records { Region }
 import ../rules/units { Regions }
 import ../store
 import ../words

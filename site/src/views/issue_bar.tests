@@ -1,8 +1,9 @@
 // What each of a closed month's issues shows and hands out.
 import test_tabs { css, open_tab }
-import ../rules/books { Book, Customer, Terms }
+import ../rules/books { Book }
 import ../rules/example { example_book }
 import ../rules/helpers { december, end_backlog, january_8, november, set_minimum }
+import ../rules/records { Customer, Terms }
 import ./steps {
   billing_rows, clock_at, close_month, enter_minimum, everything_issued, expect_credits_to_fit,
   letter_to, open_book, stamp, withdraw,

@@ -1,10 +1,10 @@
 // A region's total, line by line.
 import fields
 import extra/data_table { Column, column }
-import ../rules/books { Region }
 import ../rules/episodes { episodes_of }
 import ../rules/ledgers { Item, Ledger }
 import ../rules/outages { NoticeHours }
+import ../rules/records { Region }
 import ../rules/statements { RegionTotal, Statement }
 import ../rules/units { Downtime }
 import ../words

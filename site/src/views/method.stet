@@ -1,5 +1,5 @@
-import ../rules/books { Terms }
 import ../rules/currencies { has_hundredths }
+import ../rules/records { Terms }
 
 // The statement's small print, so that a reader who has only the paper can check it.
 pub view Method(terms: Terms, has_raised_credit: Bool, is_correction: Bool) {

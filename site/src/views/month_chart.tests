@@ -1,9 +1,9 @@
 import json
 import test_tabs { BrowserTab, css, open_tab }
-import ../rules/books { Region }
 import ../rules/example { example_book }
 import ../rules/helpers { at }
 import ../rules/outages { Outage }
+import ../rules/records { Region }
 
 with test_tabs
 

@@ -1,7 +1,7 @@
 import calls { Edit }
 import editing { Draft }
 import form_state
-import ../rules/books { Region }
+import ../rules/records { Region }
 import ../store
 import ./forms { FormDialog }
 

@@ -1,7 +1,7 @@
 import calls { Edit }
 import editing { Draft }
 import form_state
-import ../rules/books { Terms }
+import ../rules/records { Terms }
 import ../store
 import ./forms { Field, FormDialog }
 
