@@ -4,7 +4,8 @@ import json
 import time
 import widgets/dialog
 import widgets/toasts
-import ./rules/books { Book, read_backup }
+import ./rules/backup_reader { read_backup }
+import ./rules/books { Book }
 import ./rules/example { example_book }
 import ./rules/records { Terms }
 import ./rules/spans { Month }

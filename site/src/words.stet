@@ -2,7 +2,8 @@
 // Minutes are never rounded, so a printed column adds up.
 import locale
 import time
-import ./rules/books { BadBackup, Refusal }
+import ./rules/backup_reader { BadBackup }
+import ./rules/books { Refusal }
 import ./rules/currencies { has_hundredths }
 import ./rules/outages { NoticeHours, Outage }
 import ./rules/spans { Minute, Month, Span, minutes_a_day }

@@ -1,7 +1,6 @@
 // Everything that the engineer enters. Her statements are all worked out from it.
 import json { Json }
 import time { Date }
-import unicode
 import ./closed_months { ClosedMonth, Correction, Issue, has_ended, is_record_of }
 import ./contracts { Contracts }
 import ./credits { Plan }
@@ -9,8 +8,7 @@ import ./outages { Outage }
 import ./records { Customer, Region, Terms, are_distinct, are_known }
 import ./spans { Month, Span, span_of }
 import ./statements { Statement }
-import ./units { RegionId }
-import ./unknown_fields { unknown_field }
+import ./units { RegionId, is_same_name }
 
 // Why a change isn't made. Only the store gives `out_of_date`, when another tab got there first.
 pub type Refusal =
@@ -66,49 +64,6 @@ pub fn Book.new(take terms: Terms, month: Month) -> Book {
 }
 
 pub fn Book.opened_at(self, month: Month) -> Book { Book { ..self, month } }
-
-fn is_same_name(a: Str, b: Str) -> Bool { unicode.name_key(a) == unicode.name_key(b) }
-
-// Why a backup isn't restored.
-pub type BadBackup = unreadable | repeats(records: Text, name: Text) | unknown_field(name: Text)
-
-// A backup may have been edited by hand, so its names are held to the forms' rule, and it may have
-// no field that would be dropped. A saved book that breaks those rules still has to open.
-pub fn read_backup(text: Str) -> Book fails BadBackup {
-  claim succeeds
-    == (json.try_decode<Book>(text) is some(book)
-      and has_own_names(book)
-      and unknown_field(text, book) is none)
-  claim if succeeds { json.try_decode<Book>(text) == result }
-
-  book = json.try_decode<Book>(text) else fail BadBackup.unreadable
-  refuse_repeats("regions", book.regions.map(it => it.name))
-  refuse_repeats("plans", book.plans.map(it => it.name))
-  refuse_repeats("customers", book.customers.map(it => it.name))
-  if unknown_field(text, book) is some(name) { fail BadBackup.unknown_field(name) }
-  book
-}
-
-fn refuse_repeats(records: Str, names: [Text]) fails BadBackup {
-  claim succeeds == all_differ(names)
-
-  keys = names.map(name => unicode.name_key(name))
-  for i, name in names {
-    if keys[..i].has(keys[i]) { fail BadBackup.repeats(records, name) }
-  }
-}
-
-spec fn has_own_names(book: Book) -> Bool {
-  all_differ(book.regions.map(it => it.name))
-    and all_differ(book.plans.map(it => it.name))
-    and all_differ(book.customers.map(it => it.name))
-}
-
-spec fn all_differ(names: [Text]) -> Bool {
-  every i in 0..names.size {
-    every j in 0..i { not is_same_name(names[i], names[j]) }
-  }
-}
 
 pub fn Book.closed_month(self, month: Month) -> ClosedMonth? {
   claim (result is none) == @closed.all(it => it.month != month)

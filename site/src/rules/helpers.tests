@@ -3,6 +3,7 @@ import time { Date, YearMonth }
 import ./books { Book }
 import ./credits { Fee, Plan }
 import ./outages { Announcement, Outage }
+import ./records { Customer, Region, Terms }
 import ./spans { Minute, Month, Span }
 import ./units { Share }
 
@@ -36,4 +37,18 @@ pub fn end_backlog(edit book: Book, end: Str) {
 // Gives the example's Standard plan this minimum.
 pub fn set_minimum(edit book: Book, minimum: Fee?) {
   book.save_plan(Plan { ..book.plans[0], minimum })
+}
+
+pub const ada = Customer { id: 1, name: "Ada", plan: 1, fee: 100, regions: [2] }
+
+// One outage in the region East, and one customer in West.
+pub fn small_book() -> Book {
+  terms = Terms { service: "API", target: 99.9, notice: 72, currency: "USD" }
+  var book = Book(terms, december)
+  book.save_region(Region { id: 1, name: "East" })
+  book.save_region(Region { id: 2, name: "West" })
+  book.save_plan(Plan { id: 1, name: "Standard", levels: [] })
+  book.save_outage(incident(1, "03 10:00", "03 11:00", 50))
+  book.save_customer(ada)
+  book
 }

@@ -13,6 +13,9 @@ pub type Share = Percent where 0 < it <= 100, "Enter a percentage above 0, and u
 
 pub type Name = Text where not unicode.trim(it).is_empty(), "Enter a name."
 
+// Case, and the spaces round a name, make no difference.
+pub fn is_same_name(a: Str, b: Str) -> Bool { unicode.name_key(a) == unicode.name_key(b) }
+
 pub type RegionId = Int
 
 pub type Regions = List<RegionId> where not it.is_empty(), "Choose at least one region."
