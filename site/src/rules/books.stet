@@ -6,7 +6,7 @@ import ./contracts { Contracts }
 import ./credits { Plan }
 import ./outages { Outage }
 import ./records { Customer, Region, Terms, are_distinct, are_known }
-import ./spans { Month, Span, span_of }
+import ./spans { Month, span_of }
 import ./statements { Statement }
 import ./units { RegionId, is_same_name }
 
@@ -75,10 +75,10 @@ pub fn Book.closed_month(self, month: Month) -> ClosedMonth? {
   @closed.first_where(it => it.month == month)
 }
 
-// The closed months that have a minute of this span, from the earliest.
-pub fn Book.closed_during(self, span: Span) -> List<ClosedMonth> {
+// The closed months that have a minute of this outage, from the earliest.
+pub fn Book.closed_during(self, outage: Outage) -> List<ClosedMonth> {
   @closed
-    .filter(it => span_of(it.month).shared_with(span) is not none)
+    .filter(it => outage.has_minute_in(span_of(it.month)))
     .sorted_by(it => it.month.first_day())
 }
 

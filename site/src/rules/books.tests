@@ -1,6 +1,6 @@
 import time { YearMonth }
 import ./helpers { ada, at, incident, small_book }
-import ./spans { Minute }
+import ./spans { Minute, Span }
 
 test "saving something again replaces it" {
   var book = small_book()

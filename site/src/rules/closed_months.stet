@@ -23,7 +23,7 @@ pub fn Issue.new(date: Date, outages: [Outage], month: Month) -> Issue {
   claim is_record_of(result, date, outages, month)
 
   period = span_of(month)
-  Issue { date, outages: outages.filter(it => it.span.shared_with(period) is not none) }
+  Issue { date, outages: outages.filter(it => it.has_minute_in(period)) }
 }
 
 // It has that date, and just the outages that have a minute in the month, as they were entered.

@@ -52,6 +52,13 @@ pub fn Outage.counts_at(self, minute: Minute, notice: NoticeHours) -> Bool {
   @span.has(minute) and not @is_excused_at(minute, notice)
 }
 
+// The period is usually a month's.
+pub fn Outage.has_minute_in(self, period: Span) -> Bool {
+  claim result == (@span.from < period.to and period.from < @span.to)
+
+  @span.shared_with(period) is not none
+}
+
 pub fn Outage.affects(self, region: RegionId, period: Span) -> Bool {
-  @regions.has(region) and @span.shared_with(period) is not none
+  @regions.has(region) and @has_minute_in(period)
 }

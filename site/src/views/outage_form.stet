@@ -66,7 +66,7 @@ fn save(entries: Outage?) {
   outage = forms.entered(entries)
   forms.submit(book => {
     book.save_outage(outage)
-    if outage.span.shared_with(span_of(book.month)) is none {
+    if not outage.has_minute_in(span_of(book.month)) {
       book.month = outage.span.from.month() else book.month
     }
   })

@@ -89,7 +89,7 @@ view OtherMonths(book: Book) {
 
 fn rows_of(book: Book) -> List<Row> {
   (period, contracts) = (span_of(book.month), book.contracts_in(book.month))
-  book.outages.filter(it => it.span.shared_with(period) is not none).map(outage => Row {
+  book.outages.filter(it => it.has_minute_in(period)).map(outage => Row {
     outage,
     minutes: outage.span.minutes(),
     regions: contracts.region_names(outage.regions).join(", "),

@@ -13,7 +13,7 @@ pub view OutagePreview(outage: Outage, book: Book) {
       "{words.length(length)} at {words.percent(outage.share)} is {words.minutes(weigh(length, outage.share))} of downtime, before anything is taken off."
     </span>
     for ruling in rulings(outage, book) { <strong>{ruling}</strong> }
-    for closed in book.closed_during(outage.span) key "{closed.month}" {
+    for closed in book.closed_during(outage) key "{closed.month}" {
       regions = book.later_regions(outage, closed.contracts)
       if words.left_out(regions, closed.month) is some(note) { <strong>{note}</strong> }
     }
@@ -38,7 +38,7 @@ fn rulings(outage: Outage, book: Book) -> List<Text> {
 
 // One for each closed month that the outage falls in, and one more if any of it is in an open one.
 fn requirements(outage: Outage, book: Book) -> List<Requirement> {
-  closed = book.closed_during(outage.span)
+  closed = book.closed_during(outage)
   var found = closed.map(it => Requirement {
     months: words.month(it.month),
     notice: it.contracts.terms.notice,
