@@ -7,7 +7,7 @@ import widgets/tooltips
 import ./sheets { Sheet }
 import ./store
 import ./views/banners { Banners }
-import ./views/contracts { Contracts }
+import ./views/contracts_sheet { ContractsSheet }
 import ./views/corrections { CorrectionNotices }
 import ./views/editors { OpenEditor, new_id }
 import ./views/outage_list { OutageList }
@@ -48,7 +48,7 @@ view Page() {
             />
           }
           :outages => <OutageList book={store.book}/>
-          :contracts => <Contracts book={store.book} days={store.statement.days}/>
+          :contracts => <ContractsSheet book={store.book} days={store.statement.days}/>
         }
       </tabs.Panel>
     </main>

@@ -88,7 +88,7 @@ fn statement_after(
   // Each issue topped a customer up to its full credit, unless they'd had more already.
   accounts = List.filled_by(plain.accounts.size, i => Account {
     ..plain.accounts[i],
-    issued_before: issued.map(it => it.accounts[i].amount).max() else 0,
+    issued_before: issued.map(it => it.accounts[i].full_credit).max() else 0,
   })
 
   Statement { ..plain, accounts }
@@ -109,13 +109,15 @@ spec fn follows(
     and every i, account in statement.accounts {
       identical(account, Account { ..plain.accounts[i], issued_before: account.issued_before })
         and (every issue in earlier {
-          Statement(contracts, issue.outages, month).accounts[i].amount <= account.issued_before
+          Statement(contracts, issue.outages, month).accounts[i].full_credit
+            <= account.issued_before
         })
         and if earlier.is_empty() {
           account.issued_before == 0
         } else {
           any issue in earlier {
-            Statement(contracts, issue.outages, month).accounts[i].amount == account.issued_before
+            Statement(contracts, issue.outages, month).accounts[i].full_credit
+              == account.issued_before
           }
         }
     }
@@ -140,8 +142,8 @@ pub proof fn nobody_is_paid_twice(closed: ClosedMonth, issued: [Statement], i: I
   decreases issued.size
 
   // What a customer is issued adds up to the largest full credit in any of the issues.
-  claim every it in issued { it.accounts[i].amount.units <= paid(issued, i) }
-  claim any it in issued { it.accounts[i].amount.units == paid(issued, i) }
+  claim every it in issued { it.accounts[i].full_credit.units <= paid(issued, i) }
+  claim any it in issued { it.accounts[i].full_credit.units == paid(issued, i) }
 
   // They're told truly what they had before, are never billed, and never get more than their fee.
   spec last = issued.size - 1

@@ -213,7 +213,7 @@ test "any run of changes leaves the issues that went out, and pays nobody twice"
     expect model.get(month)?.issued == issued
     for i, customer in closed.contracts.customers {
       paid = issued.sum(it => it.accounts[i].due())
-      expect issued.map(it => it.accounts[i].amount).max() == paid and paid <= customer.fee
+      expect issued.map(it => it.accounts[i].full_credit).max() == paid and paid <= customer.fee
     }
   }
 }

@@ -82,7 +82,7 @@ pub proof fn next_level_is_where_the_credit_rises(
 }
 
 // A part of the currency's unit is rounded up, in the customer's favor, unless that passes the fee.
-pub fn amount_due(fee: Fee, credit: Percent, currency: Str) -> Money {
+pub fn earned_credit(fee: Fee, credit: Percent, currency: Str) -> Money {
   require 0 <= credit <= 100
   claim is_payable(result, fee, credit, currency)
 

@@ -40,10 +40,10 @@ test "of two levels that pay the same, the one that was reached first is named" 
 }
 
 expect Plan { ..shuffled, levels: [] }.credit(5000, 30) == 0
-expect amount_due(1200, 7.5, "USD") == 90
-expect amount_due(99.91, 10, "USD") == 10
-expect amount_due(1_000_000_000_000, 100, "USD") == 1_000_000_000_000
-expect amount_due(1255, 10, "JPY") == 126
-expect amount_due(849.99, 99.99, "JPY") == 849
-expect amount_due(0.99, 10, "JPY") == 0
-expect amount_due(1_000_000_000_000, 100, "JPY") == 1_000_000_000_000
+expect earned_credit(1200, 7.5, "USD") == 90
+expect earned_credit(99.91, 10, "USD") == 10
+expect earned_credit(1_000_000_000_000, 100, "USD") == 1_000_000_000_000
+expect earned_credit(1255, 10, "JPY") == 126
+expect earned_credit(849.99, 99.99, "JPY") == 849
+expect earned_credit(0.99, 10, "JPY") == 0
+expect earned_credit(1_000_000_000_000, 100, "JPY") == 1_000_000_000_000

@@ -1,7 +1,7 @@
 // A month's statement: each region's total, and each customer's credit.
 import time
 import ./contracts { Contracts }
-import ./credits { Level, Plan, amount_due, is_payable, payable_minimum }
+import ./credits { Level, Plan, earned_credit, is_payable, payable_minimum }
 import ./currencies { smallest_unit }
 import ./ledgers { Item, Ledger, minute_by_minute }
 import ./outages { Outage }
@@ -12,36 +12,38 @@ import ./uptime { Days, allowance, uptime_after }
 
 pub data RegionTotal { region: Region, ledger: Ledger }
 
-// How a customer's month went. They're judged by the worst of their regions.
+// How a customer's month went. They're judged by the worst of their regions. What they're to be
+// paid is `due()`.
 pub data Account {
   customer: Customer,
   plan: Plan,
   worst_region: Region,
   downtime: Downtime,
   credit: Percent,
-  // What that percentage comes to, after rounding. The plan's minimum may make `amount` more.
+  // What that percentage of their fee comes to, after rounding.
   earned: Money,
-  amount: Money,
+  // Their credit for the whole month: what they earned, or more if the plan's minimum raises it.
+  full_credit: Money,
   reached: Margin?,
   next: Margin?,
-  // `amount` is the credit in full. In a correction, the month's earlier issues gave them this.
+  // In a correction, what the month's earlier issues gave them.
   issued_before: Money = 0,
 }
 
-pub fn Account.is_raised(self) -> Bool { @amount > @earned }
+pub fn Account.is_raised(self) -> Bool { @full_credit > @earned }
 
 // It was raised, but the fee kept it below the minimum.
-pub fn Account.is_capped(self) -> Bool { @is_raised() and @amount < @plan.minimum_credit() }
+pub fn Account.is_capped(self) -> Bool { @is_raised() and @full_credit < @plan.minimum_credit() }
 
-// A credit is never taken back, so this isn't below zero.
-pub fn Account.due(self) -> Money { max(@amount - @issued_before, 0) }
+// What this statement pays. A credit is never taken back, so it isn't below zero.
+pub fn Account.due(self) -> Money { max(@full_credit - @issued_before, 0) }
 
 pub fn Account.overpaid(self) -> Money {
   // Nobody is both owed and overpaid, and the one that they are is the whole difference.
   claim min(result, @due()) == 0
-    and @due().units - result.units == @amount.units - @issued_before.units
+    and @due().units - result.units == @full_credit.units - @issued_before.units
 
-  max(@issued_before - @amount, 0)
+  max(@issued_before - @full_credit, 0)
 }
 
 // A level, and how far the downtime was from that level's allowance.
@@ -91,13 +93,13 @@ pub fn Statement.new(contracts: Contracts, outages: [Outage], month: Month) -> S
 
   // Whatever the minimum, every credit can be paid, isn't lowered and is within the fee.
   claim every account in result.accounts {
-    account.amount.units % smallest_unit(contracts.terms.currency).units == 0
-      and account.earned <= account.amount <= account.customer.fee
+    account.full_credit.units % smallest_unit(contracts.terms.currency).units == 0
+      and account.earned <= account.full_credit <= account.customer.fee
   }
 
   // Nobody is paid for a month that kept all of their plan's promises.
   claim every account in result.accounts {
-    account.amount == 0
+    account.full_credit == 0
       or account.plan.levels.any(level => account.downtime > allowance(level.below, result.days))
   }
 
@@ -112,7 +114,7 @@ pub fn Statement.new(contracts: Contracts, outages: [Outage], month: Month) -> S
   }
 
   // Each credit is due in full.
-  claim every account in result.accounts { account.due() == account.amount }
+  claim every account in result.accounts { account.due() == account.full_credit }
 
   claim result.terms == contracts.terms and result.month == month
 
@@ -141,7 +143,7 @@ fn settle(customer: Customer, contracts: Contracts, regions: [RegionTotal], days
   credit = plan.credit(downtime, days)
   reached = plan.level_reached(downtime, days)
   currency = contracts.terms.currency
-  earned = amount_due(customer.fee, credit, currency)
+  earned = earned_credit(customer.fee, credit, currency)
   least = payable_minimum(plan.minimum_credit(), customer.fee, currency)
   Account {
     customer,
@@ -150,7 +152,7 @@ fn settle(customer: Customer, contracts: Contracts, regions: [RegionTotal], days
     downtime,
     credit,
     earned,
-    amount: if reached is none { earned } else { max(earned, least) },
+    full_credit: if reached is none { earned } else { max(earned, least) },
     reached: reached.map(level => margin_to(level, downtime, days)),
     next: plan.next_level(downtime, days).map(level => margin_to(level, downtime, days)),
   }
@@ -174,7 +176,7 @@ pub proof fn more_downtime_never_pays_less(
       and has_true_level(it, days)
   }
 
-  claim better.amount <= worse.amount
+  claim better.full_credit <= worse.full_credit
 }
 
 fn margin_to(level: Level, downtime: Downtime, days: Days) -> Margin {
@@ -198,10 +200,10 @@ spec fn is_paid_by_plan(account: Account, plans: [Plan], days: Days) -> Bool {
 spec fn has_its_minimum(account: Account, currency: Str) -> Bool {
   minimum = account.plan.minimum else 0
   if account.reached is none or account.earned >= minimum {
-    return account.amount == account.earned
+    return account.full_credit == account.earned
   }
 
-  (amount, fee) = (account.amount.units, account.customer.fee.units)
+  (amount, fee) = (account.full_credit.units, account.customer.fee.units)
   unit = smallest_unit(currency).units
   amount % unit == 0
     and account.earned.units <= amount <= fee

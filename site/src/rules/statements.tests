@@ -10,7 +10,7 @@ test "the example's December" {
   statement = example_book().statement()
   expect statement.allowance == 44.64
   expect statement.regions.map(it => it.ledger.total) == [72.3, 43.2, 19.65]
-  expect statement.accounts.map(it => it.amount) == [4500, 240, 0, 950, 0, 85]
+  expect statement.accounts.map(it => it.full_credit) == [4500, 240, 0, 950, 0, 85]
   expect statement.accounts.map(it => it.next?.distance) == [16.98, 150.9, 1.44, 1.44, 2.67, 150.9]
   expect statement.accounts.map(it => it.reached?.distance)
     == [27.66, 27.66, none, 20.88, none, 27.66]
@@ -80,7 +80,7 @@ test "a minimum stops at the fee, and is a whole number of the currency's unit" 
   book.save_customer(Customer { ..book.customers[5], fee })
   set_minimum(edit book, minimum)
   tidewater = book.statement().accounts[5]
-  expect tidewater.amount == amount and tidewater.is_raised() == (amount > 0)
+  expect tidewater.full_credit == amount and tidewater.is_raised() == (amount > 0)
 }
 
 type Cents = Int where 0 <= it <= 30_000
@@ -105,8 +105,9 @@ test "a minimum tops up those who reached a level, and changes nothing else" (
     if account.plan.name != "Standard" { continue }
     account.plan.minimum = Money.units(minimum)
     if account.reached is none { continue }
-    while account.amount.units < minimum and account.amount + unit <= account.customer.fee {
-      account.amount += unit
+    while account.full_credit.units < minimum
+        and account.full_credit + unit <= account.customer.fee {
+      account.full_credit += unit
     }
   }
 

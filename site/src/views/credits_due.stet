@@ -22,9 +22,9 @@ data Row {
   credit: Text = "",
   reason: Text = "",
   raise: Text? = none,
-  in_full: Text = "",
+  full_credit: Text = "",
   issued_before: Text = "",
-  amount: Text,
+  due: Text,
 }
 
 pub Row is fields.Fields
@@ -34,8 +34,8 @@ const columns: List<Column> = [
   column("uptime", "Worst uptime", sortable: false, cell_class: "wrap"),
   column("credit", "Credit", sortable: false, cell_class: "wrap"),
   column("closeness", "Next level", sortable: false, cell_class: "wrap"),
-  column("in_full", "Full credit", sortable: false, numeric: true, cell_class: "wrap"),
-  column("amount", "Due", sortable: false, numeric: true, cell_class: "due"),
+  column("full_credit", "Full credit", sortable: false, numeric: true, cell_class: "wrap"),
+  column("due", "Due", sortable: false, numeric: true, cell_class: "due"),
   actions_column("Letter"),
 ]
 
@@ -44,7 +44,7 @@ var addressee: Int? = none
 
 pub view CreditsDue(statement: Statement) {
   // Only in a correction can the full credit differ from what's due.
-  live shown = columns.filter(it => it.field != "in_full" or statement.is_correction())
+  live shown = columns.filter(it => it.field != "full_credit" or statement.is_correction())
   live table = data_table.table(rows_of(statement), row_key, @shown, one_page)
 
   fn download() {
@@ -76,10 +76,10 @@ pub view CreditsDue(statement: Statement) {
 view Cell(row: Row, field: Text) {
   match field {
     "name" => <div>{row.name}<small class="note">{row.contract}</small></div>
-    "amount" => "{row.amount}"
+    "due" => "{row.due}"
     _ if row.customer is none => {}
-    "in_full" => <div>
-      <span class="in-full">{row.in_full}</span>
+    "full_credit" => <div>
+      <span class="in-full">{row.full_credit}</span>
       <small class="note before">"{row.issued_before} issued before"</small>
     </div>
     "uptime" => <div>{row.uptime}<small class="note">{row.region}</small></div>
@@ -112,7 +112,7 @@ fn row_key(row: Row) -> Text {
 fn rows_of(statement: Statement) -> List<Row> {
   var rows = statement.accounts.map(account => row_of(account, statement))
   total = words.money(statement.credits_due(), statement.terms.currency)
-  rows.push(Row { customer: none, name: "Total", amount: total })
+  rows.push(Row { customer: none, name: "Total", due: total })
   rows
 }
 
@@ -131,9 +131,9 @@ fn row_of(account: Account, statement: Statement) -> Row {
       it => "Missed {words.percent(it.level.below)} by {words.minutes(it.distance)}"
     ) else "",
     raise: raise_of(account),
-    in_full: words.money(account.amount, currency),
+    full_credit: words.money(account.full_credit, currency),
     issued_before: words.money(account.issued_before, currency),
-    amount: words.money(account.due(), currency),
+    due: words.money(account.due(), currency),
   }
 }
 

@@ -220,7 +220,7 @@ test "the statement, the letters and the CSV give the same payable credits, whic
   for currency in "{whole} USD EUR KWD HUF ZZZ".words() {
     book.save_terms(Terms { ..book.terms, currency })
     statement = book.statement()
-    shown = rows_of(statement).map(row => figure_in(row.amount))
+    shown = rows_of(statement).map(row => figure_in(row.due))
     billed = handouts.credits_csv(statement).lines()[1..].map(row => "{row.split(',').list()[8]}")
     promised = statement.accounts.map(account => {
       figure_in(handouts.letter(statement, account).cut_text("You are due ").1 else "")
@@ -231,7 +231,7 @@ test "the statement, the letters and the CSV give the same payable credits, whic
     )
     expect billed == shown[..6] and promised == billed.map(it => "{it}.")
     amounts = shown.filter_map(it => Money.read(it))
-    expect amounts[..6] == statement.accounts.map(it => it.amount)
+    expect amounts[..6] == statement.accounts.map(it => it.full_credit)
       and amounts[..6].sum() == amounts[6]
   }
 }

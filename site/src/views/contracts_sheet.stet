@@ -9,7 +9,7 @@ import ./customer_list { CustomerList }
 import ./editors { new_id }
 import ./tables { RowButtons }
 
-pub view Contracts(book: Book, days: Days) {
+pub view ContractsSheet(book: Book, days: Days) {
   <div class="sheet">
     <ServiceTerms terms={book.terms}/>
     <Listing
