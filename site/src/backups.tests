@@ -5,18 +5,12 @@ import ./rules/outages { Announcement, Outage }
 import ./rules/records { Customer, Region }
 import ./rules/spans { Minute, Span, span_of }
 import ./views/steps {
-  change_contract, change_outage, clock_at, close_month, dues, enter_minimum, everything_issued,
-  fill_outage, issue_correction, minimums, notices, stamp, totals, unreadable_download, withdraw,
+  change_contract, change_outage, clock_at, close_month, download_backup, drop_backup, dues,
+  end_backlog_at, enter_minimum, everything_issued, fill_outage, issue_correction, minimums,
+  notices, stamp, totals, unreadable_download, withdraw,
 }
 
 with test_tabs
-
-fn drop_backup(tab: BrowserTab, bytes: [u8]) {
-  tab.add_file("backup.json", "application/json", bytes)
-  tab.click("More")
-  tab.click("Restore a backup…")
-  tab.drop_files(css(".drop-zone"), ["backup.json"])
-}
 
 test "someone who starts their own is led from an empty page to a total" {
   tab = open_tab("/")
@@ -76,10 +70,8 @@ test "a backup carries the book to another browser" {
   tab = open_tab("/")
   tab.click("Outages")
   tab.click("Remove Database failover")
-  tab.click("More")
-  tab.click("Download a backup")
   other = open_tab("/", browser: "laptop")
-  drop_backup(other, tab.downloads()[0].body)
+  drop_backup(other, download_backup(tab))
   expect totals(other) == ["60.7 min", "43.2 min", "19.65 min"]
 }
 
@@ -88,9 +80,7 @@ test "restoring what's already there doesn't offer to undo an earlier change" {
   fill_outage(tab, "Bad config", "2026-12-30T10:00", "2026-12-30T10:30", "50")
   tab.click("Europe")
   tab.click("Save")
-  tab.click("More")
-  tab.click("Download a backup")
-  drop_backup(tab, tab.downloads()[0].body)
+  drop_backup(tab, download_backup(tab))
   tab.click("Replace")
   expect tab.is_visible("Restored the backup.")
   expect not tab.is_visible("Undo")
@@ -105,9 +95,7 @@ test "a file that isn't a backup changes nothing" {
 
 test "a backup may begin with a byte-order mark, but may not give a field twice" {
   tab = open_tab("/")
-  tab.click("More")
-  tab.click("Download a backup")
-  backup = tab.downloads()[0].text()
+  backup = download_backup(tab)
   drop_backup(tab, "\u{feff}{backup}")
   expect tab.is_visible("Restored the backup.")
   drop_backup(tab, backup.replace(`"Standard"`, `"Standard","minimum": 100, "minimum": 200`))
@@ -150,7 +138,7 @@ test "a book that's damaged again is downloaded with all that was done since the
   first = damage(tab)
   expect unreadable_download(tab) == first
   drop_backup(tab, first + "\}")
-  change_outage(tab, "Queue backlog", "Ended (UTC)", "2026-12-27T20:00")
+  end_backlog_at(tab, "20:00")
   close_month(tab)
 
   for (was, now) in [("Storm", "Second storm"), ("Second storm", "Third storm")] {
@@ -229,15 +217,13 @@ test "a backup brings back every issue as it was" {
   tab = open_tab("/")
   close_month(tab)
   first = everything_issued(tab)
-  change_outage(tab, "Queue backlog", "Ended (UTC)", "2026-12-27T20:00")
+  end_backlog_at(tab, "20:00")
   issue_correction(tab)
   second = everything_issued(tab)
-  tab.click("More")
-  tab.click("Download a backup")
-  backup = tab.downloads().last() else panic("it was just downloaded")
+  backup = download_backup(tab)
   tab.click("Start your own")
   tab.click("Replace")
-  drop_backup(tab, backup.body)
+  drop_backup(tab, backup)
   tab.click("Replace")
   expect everything_issued(tab) == second
   withdraw(tab)
@@ -263,10 +249,8 @@ test "a book or a backup from before months could be closed has them all open" {
 test "a backup carries a plan's minimum" {
   tab = open_tab("/")
   enter_minimum(tab, "Standard", "100")
-  tab.click("More")
-  tab.click("Download a backup")
   other = open_tab("/", browser: "laptop")
-  drop_backup(other, tab.downloads()[0].body)
+  drop_backup(other, download_backup(tab))
   expect minimums(other) == ["At least $100.00"] and dues(other)[6] == "$5,790.00"
 }
 

@@ -1,8 +1,8 @@
 // Closing a month and withdrawing an issue, and how issues go with Undo and other tabs.
 import test_tabs { BrowserTab, css, open_blank_tab, open_tab, wait }
 import ./views/steps {
-  add_region, change_contract, change_outage, clock_at, close_month, everything_issued,
-  issue_correction, notices, stamp, totals, withdraw,
+  add_region, change_contract, change_outage, clock_at, close_month, dues, end_backlog_at,
+  everything_issued, issue_correction, notices, stamp, totals, try_again, withdraw,
 }
 
 with test_tabs
@@ -92,11 +92,9 @@ test "starting afresh asks first, and leaves no closed months" {
 fn open_owing() -> BrowserTab {
   tab = open_tab("/")
   close_month(tab)
-  change_outage(tab, "Queue backlog", "Ended (UTC)", "2026-12-27T20:00")
+  end_backlog_at(tab, "20:00")
   tab
 }
-
-fn total(tab: BrowserTab) -> Text? { tab.texts(css("td.due")).last() }
 
 test "closing, correcting and withdrawing can each be undone and redone" {
   tab = open_owing()
@@ -112,12 +110,10 @@ test "closing, correcting and withdrawing can each be undone and redone" {
   // What's redone keeps the date that it was issued on.
   wait(24h)
   for _ in 0..3 { tab.click("Redo the change") }
-  expect stamp(tab) == "Issue 2, of 8 January 2027" and total(tab) == "$1,550.00"
+  expect stamp(tab) == "Issue 2, of 8 January 2027" and dues(tab).last() == "$1,550.00"
   tab.click("Redo the change")
   expect stamp(tab) == "Issue 1, of 8 January 2027"
 }
-
-const try_again = "Another tab has made changes, which are now shown. Check them, and try again."
 
 test "a correction that's confirmed in two tabs is issued once" {
   (first, second) = (open_owing(), open_tab("/"))
@@ -126,9 +122,9 @@ test "a correction that's confirmed in two tabs is issued once" {
   expect second.is_visible(try_again)
   for tab in [first, second] {
     expect tab.texts(css(".segmented button")) == ["Issue 1", "Issue 2"]
-      and total(tab) == "$1,550.00"
+      and dues(tab).last() == "$1,550.00"
     tab.click("Issue 1")
-    expect total(tab) == "$5,775.00"
+    expect dues(tab).last() == "$5,775.00"
   }
 }
 
@@ -143,7 +139,7 @@ test "a yes does nothing once another tab has changed what was asked about" {
     }
     1 => {
       first.click("Issue a correction")
-      change_outage(second, "Queue backlog", "Ended (UTC)", "2026-12-27T23:00")
+      end_backlog_at(second, "23:00")
       "Issue it"
     }
     2 => {

@@ -2,7 +2,7 @@
 import json
 import test_tabs { BrowserTab, css, open_tab, wait }
 import ./rules/example { example_book }
-import ./views/steps { close_month, errors, fill_outage, totals, unreadable_download }
+import ./views/steps { close_month, errors, fill_outage, totals, try_again, unreadable_download }
 
 with test_tabs
 
@@ -108,8 +108,7 @@ test "a form in a tab that was asleep catches up, and then saves both tabs' chan
   button = begin(tab, :customer)
   tab.store(:unsent, "book", stored_book(tab).replace(":1250.00", ":1300.00"), is_heard: false)
   tab.click(button)
-  expect errors(tab)
-    .has("Another tab has made changes, which are now shown. Check them, and try again.")
+  expect errors(tab).has(try_again)
   expect tab.value("Name") == "Our work" and tab.value("Monthly fee (USD)") == "1300.00"
 
   // The next press is stopped, to point out the other tab's change.

@@ -1,15 +1,12 @@
 import test_tabs { BrowserTab, css, open_tab, wait }
 import ./steps {
-  billing_rows, change_contract, change_outage, clock_at, close_month, everything_issued,
-  fill_new_year_maintenance, fill_outage, issue_correction, notices, stamp, totals,
+  billing_rows, change_contract, change_outage, clock_at, close_month, dues, end_backlog_at,
+  everything_issued, fill_new_year_maintenance, fill_outage, issue_correction, notices, stamp,
+  totals,
 }
 
 with test_tabs
 with Clock = clock_at("2027-01-08T09:00")
-
-fn end_backlog_at(tab: BrowserTab, time: Str) {
-  change_outage(tab, "Queue backlog", "Ended (UTC)", "2026-12-27T{time}")
-}
 
 test "a longer outage leaves the issue as it was, and is owed until a correction is issued" {
   tab = open_tab("/")
@@ -88,7 +85,7 @@ test "what one customer was overpaid isn't set against what another is owed" {
     "$85.00 to Tidewater Games",
   ]
   issue_correction(tab)
-  expect tab.texts(css("td.due")).last() == "$720.00"
+  expect dues(tab).last() == "$720.00"
 }
 
 test "a correction goes by the month's own notice, regions and customers" {

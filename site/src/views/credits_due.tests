@@ -5,7 +5,7 @@ import ../rules/example { example_book }
 import ../rules/records { Customer, Terms }
 import ../rules/units { Money, Share }
 import ./steps {
-  billing_rows, change_contract, change_outage, dues, enlarge_halcyon, enter_minimum,
+  billing_rows, change_contract, dues, end_backlog_at, enlarge_halcyon, enter_minimum,
   everything_issued, expect_credits_to_fit, letter_to,
 }
 
@@ -99,8 +99,7 @@ test "the file for billing has a row for each customer" {
 
 fn credits_in(tab: BrowserTab, currency: Str) -> List<Text> {
   change_contract(tab, "Edit terms", "Currency code", currency)
-  tab.click("Statement")
-  tab.texts(css("td.due"))
+  dues(tab)
 }
 
 test "each credit in yen is rounded up to a whole one, and the fees are kept as entered" {
@@ -181,7 +180,7 @@ test "each plan has its own minimum, which a higher level can pass" {
   expect dues(tab)
     == ["$4,500.00", "$240.00", "$0.00", "$1,000.00", "$0.00", "$100.00", "$5,840.00"]
   expect raised(tab) == ["Nordlicht Energie", "Tidewater Games"]
-  change_outage(tab, "Queue backlog", "Ended (UTC)", "2026-12-27T20:00")
+  end_backlog_at(tab, "20:00")
   expect dues(tab)[2..4] == ["$125.00", "$2,375.00"] and raised(tab) == ["Tidewater Games"]
   expect tab.has_text(css(".verdict"), "$7,340.00 is due to 5 customers.")
 }

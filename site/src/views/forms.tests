@@ -1,7 +1,7 @@
 // What's in a form isn't lost until the person cancels it.
 import test_tabs { BrowserTab, css, open_tab, wait }
 import ./steps {
-  add_region, change_contract, change_outage, dues, enter_minimum, errors, minimums, totals,
+  add_region, change_contract, dues, end_backlog_at, enter_minimum, errors, minimums, totals,
 }
 
 with test_tabs
@@ -138,7 +138,7 @@ test "an outage's form keeps the end that another tab saved before it removed th
   first.click("Edit Queue backlog")
   first.type("What happened", "Queue backlog, part 1")
   if each(false, true) { first.hide() }
-  change_outage(second, "Queue backlog", "Ended (UTC)", "2026-12-27T20:00")
+  end_backlog_at(second, "20:00")
   second.click("Outages")
   second.click("Remove Queue backlog")
   first.show()

@@ -1,7 +1,7 @@
 // What's only covered over on paper can still be copied out of a PDF, so these tests read all of
 // the text that the print styles leave.
 import test_tabs { BrowserTab, css, open_tab }
-import ./steps { change_outage, close_month, issue_correction, letter_to }
+import ./steps { close_month, end_backlog_at, issue_correction, letter_to }
 
 with test_tabs
 
@@ -19,7 +19,7 @@ test "each letter prints as it's copied, with nothing else, whatever the page ha
   tab = open_tab("/")
   issues = each(0..=2)
   if issues >= 1 { close_month(tab) }
-  change_outage(tab, "Queue backlog", "Ended (UTC)", "2026-12-27T20:00")
+  end_backlog_at(tab, "20:00")
   if issues == 2 { issue_correction(tab) }
 
   // The offer to undo this names a customer, and stays in front of a dialog.

@@ -1,14 +1,15 @@
-import json
-import test_tabs { BrowserTab, css, open_tab }
+import test_tabs { BrowserTab, css }
+import ../rules/books { Book }
 import ../rules/example { example_book }
 import ../rules/helpers { at }
 import ../rules/outages { Outage }
 import ../rules/records { Region }
+import ./steps { open_book }
 
 with test_tabs
 
 // The example, and more regions that were each down for so many minutes in the first week.
-fn open_with(regions: [(Text, Int)]) -> BrowserTab {
+fn example_with(regions: [(Text, Int)]) -> Book {
   var book = example_book()
   for i, (name, minutes) in regions {
     id = 100 + i
@@ -19,9 +20,7 @@ fn open_with(regions: [(Text, Int)]) -> BrowserTab {
     book.save_outage(Outage { id, title: "Down", span, regions: [id], share: 100 })
   }
 
-  tab = open_tab("/")
-  tab.store(:unsent, "book", json.encode(book))
-  tab
+  book
 }
 
 const five: List<(Text, Int)> = [
@@ -38,7 +37,7 @@ const nine: List<(Text, Int)> = five + [
 ]
 
 test "the lines are named from the highest down, with the allowance in its place among them" {
-  tab = open_with(five)
+  tab = open_book(example_with(five))
   expect tab.texts(css(".names li")) == [
     "US East",
     "Kenya",
@@ -58,7 +57,7 @@ fn stroke_of(tab: BrowserTab, selector: Str) -> List<Text?> {
 }
 
 test "each of twelve lines leads to its name, and has a stroke that no other has" {
-  tab = open_with(nine)
+  tab = open_book(example_with(nine))
   names = tab.texts(css(".names li"))
   var strokes = List<List<Text?>>()
   for series, region in tab.texts(css(".gauge strong")) {
@@ -78,9 +77,8 @@ test "each of twelve lines leads to its name, and has a stroke that no other has
 
 test "nothing covers a name or the allowance's label, on a desk, on a phone or on paper" {
   set_time_limit(120s)
-  tab = open_with(
-    each(five, nine + [("A thirteenth region whose name goes on for quite a while", 900)])
-  )
+  regions = each(five, nine + [("A thirteenth region whose name goes on for quite a while", 900)])
+  tab = open_book(example_with(regions))
   for (width, is_printing) in [(1280, false), (720, false), (360, false), (700, true)] {
     tab.resize(width, 900)
     tab.set_printing(is_printing)

@@ -21,6 +21,9 @@ pub fn totals(tab: BrowserTab) -> List<Text> {
 
 pub fn errors(tab: BrowserTab) -> List<Text> { tab.texts(css(".field-error, .form-error")) }
 
+pub const try_again =
+  "Another tab has made changes, which are now shown. Check them, and try again."
+
 pub fn letter_to(tab: BrowserTab, customer: Str) -> Text {
   tab.click("Letter to {customer}")
   tab.click("Copy the letter")
@@ -128,6 +131,11 @@ pub fn change_outage(tab: BrowserTab, title: Str, field: Str, text: Str) {
   tab.click("Statement")
 }
 
+// Ends the example's "Queue backlog" at this time on its day, such as "20:00".
+pub fn end_backlog_at(tab: BrowserTab, time: Str) {
+  change_outage(tab, "Queue backlog", "Ended (UTC)", "2026-12-27T{time}")
+}
+
 // After December is closed: shorter notice, other customers, and maintenance across the new year
 // in Europe and a new region. This leaves its form open.
 pub fn fill_new_year_maintenance(tab: BrowserTab) {
@@ -151,6 +159,19 @@ pub fn open_book(book: Book) -> BrowserTab {
   tab = open_tab("/")
   tab.store(:unsent, "book", json.encode(book))
   tab
+}
+
+pub fn download_backup(tab: BrowserTab) -> Text {
+  tab.click("More")
+  tab.click("Download a backup")
+  (tab.downloads().last() else panic("it was just downloaded")).text()
+}
+
+pub fn drop_backup(tab: BrowserTab, bytes: [u8]) {
+  tab.add_file("backup.json", "application/json", bytes)
+  tab.click("More")
+  tab.click("Restore a backup…")
+  tab.drop_files(css(".drop-zone"), ["backup.json"])
 }
 
 pub fn unreadable_download(tab: BrowserTab) -> Text? {
