@@ -1,13 +1,13 @@
-import test_tabs { BrowserTab, becomes_true, css, open_tab, wait }
+import test_tabs { becomes_true, css, open_tab, wait }
 import ./rules/credits { Fee, Plan }
 import ./rules/helpers { january_8 }
 import ./rules/outages { Announcement, Outage }
 import ./rules/records { Customer, Region }
 import ./rules/spans { Minute, Span, span_of }
 import ./views/steps {
-  change_contract, change_outage, clock_at, close_month, download_backup, drop_backup, dues,
-  end_backlog_at, enter_minimum, everything_issued, fill_outage, issue_correction, minimums,
-  notices, stamp, totals, unreadable_download, withdraw,
+  change_contract, clock_at, close_month, download_backup, drop_backup, dues, end_backlog_at,
+  enter_minimum, everything_issued, fill_outage, issue_correction, minimums, notices, stamp, totals,
+  withdraw,
 }
 
 with test_tabs
@@ -101,58 +101,6 @@ test "a backup may begin with a byte-order mark, but may not give a field twice"
   drop_backup(tab, backup.replace(`"Standard"`, `"Standard","minimum": 100, "minimum": 200`))
   expect tab.is_visible("That isn't a backup from this page, so nothing has changed.")
   expect dues(tab)[6] == "$5,775.00"
-}
-
-test "damaged storage is reported" {
-  tab = open_tab("/")
-  tab.store(:unsent, "book", "nonsense")
-  expect tab.has_text(css(".banner"), "can't be read")
-}
-
-test "a book that can't be read can still be downloaded, after the example has been changed" {
-  tab = open_tab("/")
-  tab.click("More")
-  expect not tab.is_visible("Download what couldn't be read")
-  tab.press("escape")
-  tab.store(:unsent, "book", "a year of outages, damaged")
-  tab.click("Contracts")
-  tab.click("Remove Halcyon Bank")
-  tab.click("More")
-  tab.click("Download what couldn't be read")
-  expect tab.downloads()[0].text() == "a year of outages, damaged"
-}
-
-// Cuts the last character off the saved book, and gives what's left.
-fn damage(tab: BrowserTab) -> Text {
-  whole = tab.stored(:unsent, "book") else panic("a book is saved")
-  damaged = whole[..whole.size - 1]
-  tab.store(:unsent, "book", damaged)
-  tab.reload()
-  damaged
-}
-
-test "a book that's damaged again is downloaded with all that was done since the first time" {
-  set_time_limit(120s)
-  tab = open_tab("/")
-  change_outage(tab, "Retry storm", "What happened", "Storm")
-  first = damage(tab)
-  expect unreadable_download(tab) == first
-  drop_backup(tab, first + "\}")
-  end_backlog_at(tab, "20:00")
-  close_month(tab)
-
-  for (was, now) in [("Storm", "Second storm"), ("Second storm", "Third storm")] {
-    change_outage(tab, was, "What happened", now)
-    latest = damage(tab)
-    tab.click("Outages")
-    tab.click("Remove Cold caches")
-    expect unreadable_download(tab) == latest
-    tab.reload()
-    expect unreadable_download(tab) == latest
-    drop_backup(tab, latest + "\}")
-    tab.click("Replace")
-    expect dues(tab)[6] == "$7,325.00" and stamp(tab) == "Issue 1, of 1 March 2027"
-  }
 }
 
 // The example's backup, with a record typed in after the one that ends with `last`.

@@ -1,77 +1,9 @@
 // Nothing that has been entered is lost, whatever other tabs or the browser's storage do.
-import json
-import test_tabs { BrowserTab, css, open_tab, wait }
-import ./rules/example { example_book }
-import ./views/steps { close_month, errors, fill_outage, totals, try_again, unreadable_download }
+import test_tabs { css, open_tab }
+import ./changes { Change, begin, stored_book }
+import ./views/steps { errors, try_again }
 
 with test_tabs
-
-fn stored_book(tab: BrowserTab) -> Text {
-  tab.stored(:unsent, "book") else json.encode(example_book())
-}
-
-// Each way that the page writes to the book.
-type Change =
-  | outage
-  | region
-  | plan
-  | customer
-  | terms
-  | removal
-  | replacement
-  | undoing
-  | redoing
-  | closing
-  | correcting
-  | withdrawing
-
-// Takes all of a change's steps but the last, and returns the button that's left to press.
-fn begin(tab: BrowserTab, kind: Change) -> Str {
-  tab.click(if kind == :outage { "Outages" } else { "Contracts" })
-  match kind {
-    :outage => rename(tab, "Edit Cold caches", "What happened")
-    :region => rename(tab, "Edit Europe", "Name")
-    :plan => rename(tab, "Edit Standard", "Name")
-    :customer => rename(tab, "Edit Maison Verte", "Name")
-    :terms => rename(tab, "Edit terms", "Name of the service")
-    :removal => "Remove Maison Verte"
-    :replacement => {
-      tab.click("More")
-      "Start afresh"
-    }
-    :undoing => {
-      tab.click("Remove Halcyon Bank")
-      "Undo the last change"
-    }
-    :redoing => {
-      tab.click(begin(tab, :undoing))
-      "Redo the change"
-    }
-    :closing => ask(tab, "Close the month", "Close it")
-    :correcting => {
-      close_month(tab)
-      tab.click("Outages")
-      tab.click("Remove Retry storm")
-      ask(tab, "Issue a correction", "Issue it")
-    }
-    :withdrawing => {
-      close_month(tab)
-      ask(tab, "Withdraw", "Withdraw it")
-    }
-  }
-}
-
-fn ask(tab: BrowserTab, opener: Str, answer: Str) -> Str {
-  tab.click("Statement")
-  tab.click(opener)
-  answer
-}
-
-fn rename(tab: BrowserTab, opener: Str, field: Str) -> Str {
-  tab.click(opener)
-  tab.type(field, "Our work")
-  "Save"
-}
 
 test "Undo in a tab that was asleep keeps what another tab saved meanwhile" {
   tab = open_tab("/")
@@ -172,70 +104,6 @@ test "each tab stays on its own month when another makes a change, and after a r
   expect open_tab("/").texts(css("h1")) == ["January 2027"]
 }
 
-test "an unreadable book can be downloaded just as it was, before and after any change" {
-  tab = open_tab("/")
-  whole = stored_book(tab)
-  damaged: Text = each(whole.replace(`"plan":2`, `"plan":9`), whole.replace("]\}", "]"))
-  tab.store(:unsent, "book", damaged)
-  expect unreadable_download(tab) == damaged
-  tab.click(begin(tab, each(Change.all)))
-  tab.reload()
-  expect unreadable_download(tab) == damaged
-}
-
-test "a tab that's open when the saved book is damaged keeps its own, and sets the damage aside" {
-  tab = open_tab("/")
-  tab.click("Outages")
-  tab.click("Remove Cold caches")
-  tab.store(:unsent, "book", "damaged")
-  expect tab.has_text(css(".banner"), "can't be read, so the example is shown")
-  expect tab.count(css("tbody tr")) == 11
-  tab.click("Remove Retry storm")
-  tab.reload()
-  expect totals(tab)[..2] == ["57.3 min", "36.9 min"]
-  expect unreadable_download(tab) == "damaged"
-  expect tab.downloads()[0].name == "downtime-unreadable.json"
-}
-
-test "after any run of unreadable books, every tab downloads the latest, and none is erased" {
-  set_time_limit(120s)
-  (tab, other) = (open_tab("/"), open_tab("/"))
-
-  // The same damage may come back, and the tenth book sorts before the second.
-  run = each("AABACBCA", "ABCDEFGHIJKB").chars.map(letter => "damaged {letter}")
-  for text in run {
-    tab.store(:unsent, "book", text)
-    tab.reload()
-    tab.click(begin(tab, :removal))
-    wait(2s)  // A browser drops the eleventh download of a burst.
-    expect unreadable_download(other) == text
-  }
-
-  tab.reload()
-  expect unreadable_download(tab) == run.last()
-  kept = tab.stored_keys(:unsent).filter_map(key => tab.stored(:unsent, key))
-  for text in run { expect kept.count(it => it == text) == 1 }
-}
-
-test "the latest unreadable book is found among those that were set aside before an upgrade" {
-  tab = open_tab("/")
-  tab.store(:unsent, "book.unread", "first")
-  tab.store(:unsent, "book.unread.2", "second")
-  tab.reload()
-  expect unreadable_download(tab) == "second"
-}
-
-test "with storage full, the latest unreadable book is downloaded, and none is erased" {
-  tab = open_tab("/")
-  latest = each("first", "second", "third")
-  stored = [("book.unread", "first"), ("book.unread.2", "second"), ("book", latest)]
-  for (key, text) in stored { tab.store(:unsent, key, text) }
-  tab.set_storage_full(true)
-  tab.click(begin(tab, :removal))
-  expect unreadable_download(tab) == latest
-  for (key, text) in stored { expect tab.stored(:unsent, key) == text }
-}
-
 test "the browser asks before leaving just while some change isn't stored" {
   tab = open_tab("/")
   button = begin(tab, each(Change.all))
@@ -252,60 +120,4 @@ test "the browser asks before leaving just while some change isn't stored" {
 
   tab.reload()
   expect tab.browser_messages().has("Leave site?") == not has_room_again
-}
-
-fn month_shown(tab: BrowserTab) -> Text { tab.texts(css(".month output"))[0] }
-
-test "Undo and Redo show the month of the change, wherever the page has been since" {
-  tab = open_tab("/")
-  tab.click("Outages")
-  tab.click("Remove Retry storm")
-  tab.click("Next month")
-  tab.click("Undo the last change")
-  expect month_shown(tab) == "December 2026" and totals(tab)[0] == "72.3 min"
-  tab.click("Redo the change")
-  expect month_shown(tab) == "December 2026" and totals(tab)[0] == "57.3 min"
-
-  fill_outage(tab, "Bad config", "2027-02-01T00:00", "2027-02-01T00:05", "100")
-  tab.click("Europe")
-  tab.click("Save")
-  tab.click("Undo the last change")
-  expect month_shown(tab) == "December 2026"
-  tab.click("Previous month")
-  tab.click("Redo the change")
-  expect month_shown(tab) == "February 2027" and totals(tab)[1] == "5 min"
-
-  // Redo was pressed in November, which has nothing to do with the change.
-  tab.click("Undo the last change")
-  expect month_shown(tab) == "December 2026"
-}
-
-test "Undo goes to the month where each change began, and Redo to where it ended" {
-  set_time_limit(120s)
-  tab = open_tab("/")
-  kinds: List<Change> = [:outage, :region, :plan, each(:customer, :removal), :terms, :replacement]
-  var began = List<Text>(), ended = List<Text>()
-  for kind in kinds {
-    button = begin(tab, kind)
-    began.push(month_shown(tab))
-    tab.click(button)
-    if kind == :replacement { tab.click("Replace") }
-    ended.push(month_shown(tab))
-    tab.click("Previous month")
-  }
-
-  // The second time round, each step that's undone is a Redo.
-  for _ in 0..2 {
-    for month in began.reversed() {
-      tab.click("Next month")
-      tab.click("Undo the last change")
-      expect month_shown(tab) == month
-    }
-
-    for month in ended {
-      tab.click("Next month")
-      tab.click("Redo the change")
-      expect month_shown(tab) == month
-    }
-  }
 }

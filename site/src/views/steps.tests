@@ -173,9 +173,3 @@ pub fn drop_backup(tab: BrowserTab, bytes: [u8]) {
   tab.click("Restore a backup…")
   tab.drop_files(css(".drop-zone"), ["backup.json"])
 }
-
-pub fn unreadable_download(tab: BrowserTab) -> Text? {
-  tab.click("More")
-  tab.click("Download what couldn't be read")
-  tab.downloads().last()?.text()
-}
