@@ -1,35 +1,11 @@
 // What's in a form isn't lost until the person cancels it.
 import test_tabs { BrowserTab, css, open_tab, wait }
+import ./sample_forms { Form, begin, minimum, sample }
 import ./steps {
   add_region, change_contract, dues, end_backlog_at, enter_minimum, errors, minimums, totals,
 }
 
 with test_tabs
-
-// Each form, with the way to open it and its first field.
-table Form | sheet: Str  | opener: Str            | field: Str {
-  outage   | "Outages"   | "Edit Kernel patching" | "What happened"
-  region   | "Contracts" | "Edit Europe"          | "Name"
-  plan     | "Contracts" | "Edit Standard"        | "Name"
-  customer | "Contracts" | "Edit Halcyon Bank"    | "Name"
-  terms    | "Contracts" | "Edit terms"           | "Name of the service"
-}
-
-table other_fields(form: Form) -> List<Text> {
-  :outage   => ["Started (UTC)", "Ended (UTC)", "Requests that failed (%)", "Window closed (UTC)"]
-  :region   => []
-  :plan     => ["Uptime below (%), level 1", "Credit (% of fee), level 3", minimum]
-  :customer => ["Monthly fee (USD)"]
-  :terms    => ["Uptime target (%)"]
-}
-
-fn begin(form: Form) -> BrowserTab {
-  tab = open_tab("/")
-  tab.click(form.sheet)
-  tab.click(form.opener)
-  tab.type(form.field, "Our work")
-  tab
-}
 
 test "the browser asks before a reload just while a form has entries that aren't saved" {
   tab = begin(each(Form.all))
@@ -42,7 +18,8 @@ test "the browser asks before a reload just while a form has entries that aren't
 test "every form keeps its entries when another tab removes everything" {
   form = each(Form.all)
   tab = begin(form)
-  fields = other_fields(form) + ["{form.field}"]
+  var fields = sample(form).entries.map(it => it.field)
+  if form == :plan { fields.push("Credit (% of fee), level 3") }
   entries = fields.map(field => tab.value(field))
   open_tab("/").click("Start your own")
   expect fields.map(field => tab.value(field)) == entries
@@ -80,53 +57,28 @@ test "a Save that clashes with another tab's is stopped until one of the two is 
   expect dues(first)[1] == due and dues(first)[6] == total
 }
 
-const time = "2026-12-20T00:30"
-
-// It's the one field in which a blank isn't a mistake.
-const minimum = "Minimum credit (USD)"
-
-// The buttons that open each form, and an entry that fits each of its fields.
-table blank_form(form: Form) -> (List<Text>, List<(Text, Text)>) {
-  :outage   => (
-    ["Add outage", "This was announced maintenance"],
-    [
-      ("What happened", "Upgrade"),
-      ("Started (UTC)", time),
-      ("Ended (UTC)", "2026-12-20T01:30"),
-      ("Requests that failed (%)", "50"),
-      ("Window opened (UTC)", time),
-      ("Window closed (UTC)", "2026-12-20T01:30"),
-      ("Customers were told (UTC)", time),
-    ],
-  )
-  :region   => (["Add region"], [("Name", "Brazil")])
-  :plan     => (["Add plan"], [("Name", "Gold"), ("Uptime below (%), level 1", "99"), ("Credit (% of fee), level 1", "5"), (minimum, "100")])
-  :customer => (["Add customer"], [("Name", "Orbit"), ("Monthly fee (USD)", "10")])
-  :terms    => (["Edit terms"], [("Name of the service", "Search"), ("Uptime target (%)", "99"), ("Notice for maintenance (hours)", "1"), ("Currency code", "EUR")])
-}
-
 test "no control moves while the mouse is down, as each mistake of a refused Save is mended" {
   set_time_limit(120s)
-  (openers, entries) = blank_form(each(Form.all))
+  chosen = sample(each(Form.all))
   tab = open_tab("/")
   tab.resize(each(1280, 360), 1200)
   tab.click("Contracts")
-  for button in openers { tab.click(button) }
-  for (field, _) in entries {
-    tab.type(field, if field == minimum { "ten" } else { "" })
+  for button in chosen.blank_openers { tab.click(button) }
+  for entry in chosen.entries {
+    tab.type(entry.field, if entry.field == minimum { "ten" } else { "" })
   }
 
   tab.click("Save")
-  expect errors(tab).size >= entries.size
+  expect errors(tab).size >= chosen.entries.size
 
   controls = css("dialog input, dialog select, dialog button")
-  for (field, entry) in entries {
-    tab.type(field, entry)
+  for entry in chosen.entries {
+    tab.type(entry.field, entry.ours)
     tab.hover(css("dialog h2"))
     boxes = tab.bounding_boxes(controls)
     tab.pointer_down()
     wait(100ms)
-    expect not tab.is_focused(field)
+    expect not tab.is_focused(entry.field)
     expect tab.bounding_boxes(controls) == boxes
     tab.pointer_up()
   }
@@ -182,25 +134,6 @@ test "a plan's form keeps the minimum that another tab saved before it removed t
   expect minimums(second) == ["At least $100.00"]
 }
 
-// For each kind of record, one that can be removed, and two new entries for each of its fields.
-table removable(form: Form) -> (Text, List<(Text, Text, Text)>)? {
-  :outage   => (
-    "Kernel patching",
-    [
-      ("What happened", "Ours", "Theirs"),
-      ("Started (UTC)", "2026-12-08T17:00", "2026-12-08T17:30"),
-      ("Ended (UTC)", "2026-12-08T20:00", "2026-12-08T20:30"),
-      ("Requests that failed (%)", "1.25", "2.75"),
-      ("Window closed (UTC)", "2026-12-08T21:00", "2026-12-08T21:30"),
-      ("Customers were told (UTC)", "2026-12-02T10:00", "2026-12-08T10:00"),
-    ],
-  )
-  :region   => ("Brazil", [("Name", "Ours", "Theirs")])
-  :plan     => ("Gold", [("Name", "Ours", "Theirs"), ("Credit (% of fee), level 1", "1.25", "2.75"), (minimum, "1.25", "2.75")])
-  :customer => ("Maison Verte", [("Name", "Ours", "Theirs"), ("Monthly fee (USD)", "1.25", "2.75")])
-  :terms    => none
-}
-
 // Which of a form's fields are typed in before another tab changes them all.
 type Typed = nothing | first | everything
 
@@ -215,18 +148,20 @@ fn controls(tab: BrowserTab) -> List<Text> {
 test "whatever either tab changed, a form stays as it was at a removal, and Save stores just that" {
   set_time_limit(120s)
   (form, typed) = (each(Form.all), each(Typed.all))
-  (name, entries) = removable(form) else return
+  chosen = sample(form)
+  name = chosen.unused else return
   (first, second) = (open_tab("/"), open_tab("/"))
   if form == :region { add_region(first, name) }
   if form == :plan { add_gold(first) }
   for tab in [first, second] {
-    tab.click(form.sheet)
+    tab.click(chosen.sheet)
     tab.click("Edit {name}")
   }
 
-  for i, (field, ours, theirs) in entries {
-    if typed == :everything or (typed == :first and i == 0) { first.type(field, ours) }
-    second.type(field, theirs)
+  for i, entry in chosen.entries {
+    is_ours = typed == :everything or (typed == :first and i == 0)
+    if is_ours { first.type(entry.field, entry.ours) }
+    second.type(entry.field, entry.theirs)
   }
 
   if form is :outage | :customer { second.click("US East") }
