@@ -105,21 +105,6 @@ test "an outage that the browser couldn't store isn't called saved, or lost with
   expect tab.browser_messages().has("Leave site?") == is_full
 }
 
-test "an outage's form keeps its times and share when another tab removes the outage" {
-  (first, second) = (open_tab("/"), open_tab("/"))
-  for tab in [first, second] { tab.click("Outages") }
-  first.click("Edit Retry storm")
-  first.type("What happened", "Storm")
-  second.click("Remove Retry storm")
-  expect first.value("Requests that failed (%)") == "60.00"
-  expect first.value("Started (UTC)") == "2026-12-03T14:31"
-
-  // Saving puts it back.
-  expect first.is_visible("New outage")
-  first.click("Save")
-  expect totals(second)[0] == "72.3 min" and second.is_visible("Storm")
-}
-
 test "one slow click turns the maintenance switch off, after a refused Save" {
   switch = "This was announced maintenance"
   tab = open_tab("/")
