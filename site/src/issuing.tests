@@ -2,7 +2,7 @@
 import test_tabs { BrowserTab, css, open_blank_tab, open_tab, wait }
 import ./views/steps {
   add_region, change_contract, change_outage, clock_at, close_month, dues, end_backlog_at,
-  everything_issued, issue_correction, notices, stamp, totals, try_again, withdraw,
+  enter_minimum, everything_issued, issue_correction, notices, stamp, totals, try_again, withdraw,
 }
 
 with test_tabs
@@ -75,6 +75,16 @@ test "a closed month keeps its regions, and its outages' titles" {
   change_outage(tab, "Retry storm", "What happened", "Thundering herd")
   expect everything_issued(tab) == issued and tab.is_visible("Retry storm")
   expect notices(tab).is_empty() and not tab.is_visible("Issue a correction")
+}
+
+test "a month that was closed without a minimum gets one only if it's reopened" {
+  tab = open_tab("/")
+  close_month(tab)
+  issued = everything_issued(tab)
+  enter_minimum(tab, "Standard", "100")
+  expect everything_issued(tab) == issued and not tab.is_visible("Issue a correction")
+  withdraw(tab)
+  expect tab.has_text(css(".verdict"), "$5,790.00 is due to 4 customers.")
 }
 
 test "starting afresh asks first, and leaves no closed months" {

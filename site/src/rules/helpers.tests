@@ -34,6 +34,17 @@ pub fn end_backlog(edit book: Book, end: Str) {
   book.save_outage(Outage { ..backlog, span: Span { ..backlog.span, to: at(end) } })
 }
 
+// Closes December, and then corrects it for each end of "Queue backlog".
+pub fn corrected(take book: Book, ends: [Str]) -> Book {
+  book.close_month(december, january_8)
+  for end in ends {
+    end_backlog(edit book, end)
+    book.issue_correction(december, january_8)
+  }
+
+  book
+}
+
 // Gives the example's Standard plan this minimum.
 pub fn set_minimum(edit book: Book, minimum: Fee?) {
   book.save_plan(Plan { ..book.plans[0], minimum })
