@@ -1,4 +1,5 @@
-// The steps that Undo and Redo go through, and the month that each of them shows.
+// The steps that Undo and Redo go through, and the month that each of them shows. Only the store
+// changes them.
 import extra/undo { History }
 import ./rules/books { Book, Refusal }
 import ./rules/spans { Month }

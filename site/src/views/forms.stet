@@ -14,7 +14,7 @@ import ../words
 // The record that a form adds or changes. `saved` is none while the book has none with its id,
 // which is also so once another tab has removed it.
 //
-// A form's Save gives `save(form)` if this is new, and otherwise `save(typed(form))`. `typed` takes
+// A form's Save calls `save(form)` if this is new, and otherwise `save(typed(form))`. `typed` takes
 // the form as an Edit, which stops a press once to point out another tab's change. A record that
 // was removed has nothing left to clash with, so that Save mustn't be stopped. Each form declares
 // those two functions for its own type, since `form` can't be passed to a generic one.
